@@ -1,0 +1,67 @@
+// A player's seven tiles, some in the password and the rest on the rack.
+import json { Json }
+import ./solver { is_arrangement }
+import ./tiles { Suit, Tile }
+
+pub const hand_size = 7
+pub const max_exchanges = 2
+
+pub type Tiles = List<Tile> where it.size == hand_size
+
+// Where to put a tile. `index` is how many other tiles come before it there.
+pub type Spot = row(index: Size) | rack(index: Size)
+
+// The first `used` tiles are the password, so no tile can be in two places or in none.
+pub type Hand {
+  pub readonly tiles: Tiles,
+  used: Int = 0,
+  spares: List<Tile>,
+  pub readonly exchanges_left: Int = max_exchanges,
+}
+  claim 0 <= @used <= hand_size
+  claim 0 <= @exchanges_left <= max_exchanges
+  // The hand holds the same seven tiles until an exchange is spent, and never gets one back.
+  claim every method {
+    @exchanges_left == old @exchanges_left - 1
+      or (@exchanges_left == old @exchanges_left and is_permutation(@tiles, old @tiles))
+  }
+
+pub Hand is Json
+
+pub fn Hand.new(take tiles: Tiles, take spares: List<Tile>) -> Hand { Hand { tiles, spares } }
+
+pub fn Hand.row(self) -> [Tile] {
+  claim is_arrangement(result, @tiles)
+
+  @tiles[..@used]
+}
+
+pub fn Hand.rack(self) -> [Tile] { @tiles[@used..] }
+
+// An index past the end of the row or the rack puts the tile last there.
+pub fn Hand.place(edit self, tile: Tile, spot: Spot) {
+  from = @tiles.find(tile) else return
+  others_used = if from < @used { @used - 1 } else { @used }
+  to = match spot {
+    :row(index) => min(index, others_used)
+    :rack(index) => min(others_used + index, hand_size - 1)
+  }
+
+  var tiles: List<Tile> = @tiles
+  _ = tiles.remove(from)
+  tiles.insert(to, tile)
+  @tiles = tiles
+  @used = if spot is :row(_) { others_used + 1 } else { others_used }
+}
+
+// Trades a tile for the top spare of a suit, which takes its place.
+pub fn Hand.exchange(edit self, tile: Tile, suit: Suit) {
+  claim if old @exchanges_left == 0 { identical(self, old self) }
+  claim every i in 0..hand_size { @tiles[i] == old @tiles[i] or (old @tiles).find(tile) == i }
+
+  if @exchanges_left == 0 { return }
+  at = @tiles.find(tile) else return
+  top = @spares.find_where(spare => spare.suit() == suit) else return
+  @tiles[at] = @spares.remove(top)
+  @exchanges_left -= 1
+}
