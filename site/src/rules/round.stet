@@ -1,0 +1,87 @@
+// One player's go at one sign-up form, from the deal until they bank or give up.
+import json { Json }
+import ./dealer { Deal }
+import ./faults { find_fault, passes }
+import ./hand { Hand, Spot }
+import ./requirements { Requirement, are_met, multiplier }
+import ./tiles { Suit, Tile }
+
+pub const opening_pot = 10
+pub const max_requirements = 10
+
+// The form saves its triple-value requirements until it has made this many.
+const gentle_requirements = 3
+
+pub type Points = Int where it >= 0
+pub type Stage = open | banked | given_up
+pub type Move = place(Tile, Spot) | exchange(Tile, Suit) | draw | bank | give_up
+
+pub type Round {
+  pub readonly hand: Hand,
+  pub readonly requirements: List<Requirement>,
+  deck: List<Requirement>,
+  pub readonly pot: Points = opening_pot,
+  pub readonly stage: Stage = :open,
+}
+
+pub Round is Json
+
+pub fn Round.new(deal: Deal) -> Round {
+  Round { hand: deal.hand, requirements: [:measures(:length, :at_least(3))], deck: deal.deck }
+}
+
+pub fn Round.is_passing(self) -> Bool { passes(@requirements, @hand.row()) }
+
+pub fn Round.winnings(self) -> Points {
+  if @stage == :banked { @pot } else { 0 }
+}
+
+// The form reads the password, and looks through its deck for something that it lacks.
+pub fn Round.next_requirement(self) -> Requirement? {
+  if @requirements.size >= max_requirements { return none }
+  is_gentle = @requirements.size < gentle_requirements
+  choices = @deck.filter(choice => {
+    not @requirements.has(choice) and (multiplier(choice) == 2 or not is_gentle)
+  })
+
+  at = choices.find_where(choice => find_fault(choice, @hand.row()) is not none) else 0
+  choices.get(at)
+}
+
+// A move that isn't allowed changes nothing.
+pub fn Round.play(edit self, move: Move) {
+  spec was_open = old @stage == :open
+  spec was_passing = are_met(old @requirements, old @hand.row())
+
+  // A round that's over stays as it ended.
+  claim if not was_open { identical(self, old self) }
+
+  // Banking works exactly when the row meets every requirement.
+  claim if was_open { (@stage == :banked) == (move is :bank and was_passing) }
+
+  // So does drawing, which keeps the old requirements and at least doubles the pot.
+  claim if was_open and was_passing and move is :draw and old @next_requirement() is some(drawn) {
+    @requirements == old @requirements + [drawn]
+      and @pot == old @pot * multiplier(drawn)
+      and @pot >= old @pot * 2
+  } else {
+    @requirements == old @requirements and @pot == old @pot
+  }
+
+  // No move gives back an exchange, or changes the seven tiles without spending one.
+  claim @hand.exchanges_left == old @hand.exchanges_left - 1
+    or (@hand.exchanges_left == old @hand.exchanges_left
+      and is_permutation(@hand.tiles, old @hand.tiles))
+
+  if @stage != :open { return }
+  match move {
+    :place(tile, spot) => @hand.place(tile, spot)
+    :exchange(tile, suit) => @hand.exchange(tile, suit)
+    :draw => if @is_passing() and @next_requirement() is some(drawn) {
+      @pot *= multiplier(drawn)
+      @requirements.push(drawn)
+    }
+    :bank => if @is_passing() { @stage = :banked }
+    :give_up => @stage = :given_up
+  }
+}
