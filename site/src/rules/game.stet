@@ -6,6 +6,7 @@ import ./round { Move, Points, Round }
 pub const forms_per_game = 3
 pub const max_players = 6
 pub const max_seed = 999_999
+pub const solo_name = "Guest"
 
 pub type Seed = Int where 0 <= it <= max_seed
 pub type Players = List<Text> where 1 <= it.size <= max_players
@@ -28,6 +29,8 @@ pub Game is Json
 pub fn Game.new(seed: Seed, take players: Players) -> Game {
   Game { seed, players, round: Round(deal(seed, 0)) }
 }
+
+pub fn Game.solo(seed: Seed) -> Game { Game(seed, [solo_name]) }
 
 // Turns, forms and seats are all counted from 0.
 pub fn Game.turn(self) -> Size { @earlier.size }

@@ -1,0 +1,31 @@
+fn after_banking() -> Save {
+  var save = Save(Game(1, ["Ada", "Bo"]))
+  for tile in copy save.game.round.hand.tiles[..3] { save.play(:place(tile, :row(0))) }
+  save.play(:bank)
+  save
+}
+
+test "a pot is paid once, to the player whose turn it is" {
+  var save = after_banking()
+  save.play(:bank)
+  expect save.vault.get("Ada") == Account { total: 10, best_pot: 10 }
+  expect save.banked("Bo") == 0
+}
+
+test "the vault outlasts a lost round and a new game" {
+  var save = after_banking()
+  save.deal_next()
+  save.play(:give_up)
+  save.start(Game.solo(2))
+  expect save.banked("Ada") == 10
+}
+
+test "a save reads back as it was written" {
+  expect read_save(json.encode(after_banking())) == after_banking()
+}
+
+test "the vault is rescued from a save whose game can't be read" {
+  damaged = json.encode(after_banking()).replace(`"exchanges_left":2`, `"exchanges_left":9`)
+  rescued = read_save(damaged) else panic("the vault was lost")
+  expect rescued.banked("Ada") == 10 and rescued.game.players == ["Guest"]
+}
