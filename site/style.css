@@ -33,6 +33,27 @@ body {
   outline: none;
 }
 
+.panel {
+  border: var(--outline);
+  border-radius: 18px;
+  background: var(--paper);
+  box-shadow: 0 6px 0 var(--ink);
+}
+
+h3 {
+  margin: 0;
+  color: var(--faint-ink);
+  font-size: 0.78rem;
+  font-weight: 800;
+  letter-spacing: 0.07em;
+  text-transform: uppercase;
+}
+
+@keyframes pop {
+  from { opacity: 0; scale: 0.7 }
+  70% { scale: 1.04 }
+}
+
 @media (prefers-reduced-motion: reduce) {
   *, ::before, ::after { animation: none !important; transition: none !important }
 }

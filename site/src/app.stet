@@ -1,12 +1,10 @@
-import ./art/tile { TileArt }
-import ./state
+import ./views/board { Board }
+import ./views/window { SiteWindow }
 
 view Page() {
   <div class="page light">
-    <main class="row">
-      for tile in state.round.hand.tiles key tile.label() {
-        <div style.width="5rem"><TileArt tile={tile}/></div>
-      }
+    <main>
+      <SiteWindow><Board/></SiteWindow>
     </main>
   </div>
 }

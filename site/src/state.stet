@@ -1,7 +1,10 @@
 // The page's state, which is one saved value that every tab shares.
 import storage
 import ./rules/game { Game, Seed, max_seed }
+import ./rules/hand { hand_size }
+import ./rules/round { Move }
 import ./rules/save { Save, read_save }
+import ./rules/tiles { Tile }
 
 var first_seed = random_seed()
 
@@ -12,3 +15,16 @@ pub live game = @slot.value.game
 pub live round = @game.round
 
 pub fn random_seed() -> Seed { Random.below(max_seed + 1) }
+
+pub fn play(move: Move) {
+  seen = @game
+
+  // A move is dropped if another tab has changed the game since this one drew it.
+  @slot.change(save => if save.game == seen { save.play(move) })
+}
+
+// Sends a tile from the rack to the end of the password, or back again.
+pub fn toggle(tile: Tile) {
+  is_used = @round.hand.row().has(tile)
+  play(:place(tile, if is_used { :rack(hand_size) } else { :row(hand_size) }))
+}

@@ -1,0 +1,45 @@
+// Helpers for the page's tests.
+import json
+import test_tabs { BrowserTab, css, open_tab }
+import ./rules/dealer { Deal }
+import ./rules/hand { Hand }
+import ./rules/requirements { Requirement }
+import ./rules/round { Round }
+import ./rules/samples { row_of }
+
+const tiles = row_of("red goat, blue 4, green 7, red A, yellow K, blue duck, green 2")
+const spares = row_of("red Z, blue E, yellow 6, red 1, yellow cat, green fish")
+
+// No choice of 4, 7 and 2 adds up to 10, so the last of these takes an exchange.
+const usual_deck: List<Requirement> = [
+  :apart(:species(:goat), :even),
+  :placed(:last, :consonant),
+  :measures(:digit_sum, :exactly(10)),
+]
+
+// Opens the page on a game whose first round has the tiles above.
+pub fn open_game(
+  players: List<Text> = ["Ada"],
+  deck: List<Requirement> = usual_deck,
+) -> BrowserTab {
+  round = json.encode(Round(Deal { hand: Hand(tiles, spares), deck }))
+  game = `{"game": {"seed": 7, "players": PLAYERS, "round": ROUND}}`
+  tab = open_tab("/")
+  tab.store(:unsent, "save", game.replace("PLAYERS", json.encode(players)).replace("ROUND", round))
+  tab
+}
+
+pub fn piece(label: Str) -> Text { css(".piece[aria-label='{label}']") }
+
+pub fn tap_tiles(tab: BrowserTab, labels: Str) {
+  for tile in row_of(labels) { tab.click(piece(tile.label())) }
+}
+
+// Reads back the tiles that are drawn in a list, from left to right.
+pub fn tiles_in(tab: BrowserTab, list: Str) -> Text {
+  labels = List.filled_by(tab.count(css("{list} .tile")), i => {
+    tab.attribute(css("{list} li:nth-child({i + 1}) .tile"), "aria-label") else "?"
+  })
+
+  labels.join(", ")
+}

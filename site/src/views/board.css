@@ -1,0 +1,57 @@
+.tray { position: relative; border: var(--outline); border-radius: 16px }
+.password { margin-bottom: 0.5rem; background: white; box-shadow: inset 0 4px 0 #221a3d14 }
+.rack { border-color: transparent; background: #f1e4c8 }
+
+.placeholder {
+  position: absolute;
+  inset: 0;
+  display: grid;
+  place-items: center;
+  margin: 0;
+  color: var(--faint-ink);
+  font-size: 1.1rem;
+  pointer-events: none;
+}
+
+/* The tray's height follows its width, so it doesn't jump when the first tile arrives. */
+.tray { container-type: inline-size }
+
+.tray :global(.sortable) {
+  display: flex;
+  flex-wrap: nowrap;
+  align-items: flex-start;
+  gap: 1.4cqw;
+  height: calc(17.6cqw + 20px);
+  margin: 0;
+  padding: 1.8cqw 1.7cqw 0;
+}
+
+.tray :global(.sortable-row) {
+  display: flex;
+  flex: none;
+  flex-direction: column-reverse;
+  gap: 0;
+  width: 12.6cqw;
+  padding: 0;
+  border: 0;
+  background: none;
+  box-shadow: none;
+}
+
+.tray :global(.sortable-handle) { width: 100%; height: 20px; min-height: 0; margin: 0; padding: 0 }
+.tray :global(.sortable-handle svg) { rotate: 90deg }
+
+.piece {
+  position: relative;
+  display: block;
+  width: 100%;
+  padding: 0;
+  border-radius: 16%;
+  background: none;
+  cursor: grab;
+  transition: translate 0.12s;
+}
+
+@media (hover: hover) {
+  .piece:hover { translate: 0 -3px }
+}

@@ -1,0 +1,56 @@
+// The password field and the rack, between which tiles are tapped or dragged.
+import extra/sortable
+import ../art/tile { TileArt }
+import ../rules/tiles { Tile }
+import ../state
+
+const row_list = 0
+const rack_list = 1
+
+fn drop_tile(move: sortable.Move<Tile>) {
+  index = move.to.index
+  state.play(:place(move.id, if move.to.list == row_list { :row(index) } else { :rack(index) }))
+}
+
+pub view Board() {
+  live lists: List<List<Tile>> = [state.round.hand.row(), state.round.hand.rack()]
+  live board = sortable.board(
+    @lists,
+    tile => tile,
+    tile => tile.label(),
+    flow: :across,
+    on.move: drop_tile(value),
+  )
+
+  <h3>"Choose a password"</h3>
+  <div class="tray password">
+    if @board.rows(row_list).is_empty() {
+      <p class="placeholder">"Tap or drag tiles to put them here"</p>
+    }
+    <sortable.Column board={@board} index={row_list} label="Password" class="tiles">
+      view row(tile) { <TileButton tile={tile}/> }
+    </sortable.Column>
+  </div>
+  <h3>"Your tiles"</h3>
+  <div class="tray rack">
+    <sortable.Column board={@board} index={rack_list} label="Your tiles" class="tiles">
+      view row(tile) { <TileButton tile={tile}/> }
+    </sortable.Column>
+  </div>
+}
+
+view TileButton(tile: Tile) {
+  <button
+    id="tile-{tile.face.label()}"
+    class="plain piece"
+    aria-label={tile.label()}
+    on.click={
+      state.toggle(tile)
+
+      // The tile is a new button in its other list, so the focus has to be sent after it.
+      Window.focus("tile-{tile.face.label()}")
+    }
+  >
+    <TileArt tile={tile}/>
+  </button>
+}
