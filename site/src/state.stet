@@ -1,5 +1,6 @@
 // The page's state, which is one saved value that every tab shares.
 import storage
+import ./rules/faults { find_fault }
 import ./rules/game { Game, Seed, max_seed }
 import ./rules/hand { hand_size }
 import ./rules/round { Move }
@@ -13,6 +14,8 @@ live slot = storage.slot("save", Save(Game.solo(@first_seed)), from_text: read_s
 
 pub live game = @slot.value.game
 pub live round = @game.round
+pub live row: List<Tile> = @round.hand.row()
+pub live faults = @round.requirements.filter_map(requirement => find_fault(requirement, @row))
 
 pub fn random_seed() -> Seed { Random.below(max_seed + 1) }
 
@@ -25,6 +28,6 @@ pub fn play(move: Move) {
 
 // Sends a tile from the rack to the end of the password, or back again.
 pub fn toggle(tile: Tile) {
-  is_used = @round.hand.row().has(tile)
+  is_used = @row.has(tile)
   play(:place(tile, if is_used { :rack(hand_size) } else { :row(hand_size) }))
 }

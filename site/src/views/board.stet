@@ -13,7 +13,7 @@ fn drop_tile(move: sortable.Move<Tile>) {
 }
 
 pub view Board() {
-  live lists: List<List<Tile>> = [state.round.hand.row(), state.round.hand.rack()]
+  live lists: List<List<Tile>> = [state.row, state.round.hand.rack()]
   live board = sortable.board(
     @lists,
     tile => tile,
@@ -40,9 +40,12 @@ pub view Board() {
 }
 
 view TileButton(tile: Tile) {
+  live is_blamed = state.row.find(tile) is some(at) and state.faults.any(fault => fault.blames(at))
+
   <button
     id="tile-{tile.face.label()}"
     class="plain piece"
+    class.blamed={@is_blamed}
     aria-label={tile.label()}
     on.click={
       state.toggle(tile)

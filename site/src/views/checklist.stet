@@ -1,0 +1,52 @@
+// The list of requirements, each with its verdict on the row as it stands.
+import icons { Icon }
+import ../rules/faults { find_fault }
+import ../rules/requirements { Requirement, multiplier }
+import ../rules/round { max_requirements, opening_pot }
+import ../state
+import ../words/complaints { complaint }
+import ../words/demands { demand, small_print }
+
+pub view Checklist() {
+  live requirements = state.round.requirements
+  live met = @requirements.size - state.faults.size
+  live to_come = max_requirements - @requirements.size
+
+  <section class="checklist" aria-label="Requirements">
+    <header>
+      <h2>"Password requirements"</h2>
+      <p class="tally" role="status">"{@met} of {@requirements.size} met"</p>
+    </header>
+    <ol reversed aria-live="polite">
+      for i, requirement in reverse @requirements key requirement {
+        <Item number={i + 1} requirement={requirement}/>
+      }
+    </ol>
+    if @to_come > 0 and state.round.stage == :open {
+      <p class="deck">"The form has {@to_come} more up its sleeve."</p>
+    }
+  </section>
+}
+
+view Item(number: Int, requirement: Requirement) {
+  live fault = find_fault(requirement, state.row)
+
+  <li class.failed={@fault is not none}>
+    <span class="mark" role="img" aria-label={if @fault is none { "Met" } else { "Not met" }}>
+      <Icon name={if @fault is none { icons.check } else { icons.x }}/>
+    </span>
+    <div>
+      <p class="demand">{demand(requirement)}</p>
+      <p class="notes">
+        if @fault is some(fault) {
+          <strong class="complaint">{complaint(requirement, fault, state.row)}</strong>
+          " "
+        }
+        <span class="small-print">{small_print(requirement)}</span>
+      </p>
+    </div>
+    <span class="worth">
+      if number == 1 { "{opening_pot}" } else { "×{multiplier(requirement)}" }
+    </span>
+  </li>
+}

@@ -1,0 +1,15 @@
+import test_tabs { css }
+import ../playing { open_game, tap_tiles }
+
+with test_tabs
+
+test "the first requirement follows the row, tile by tile" {
+  tab = open_game()
+  expect tab.texts(css(".demand")) == ["Must have at least 3 tiles."]
+  tap_tiles(tab, "red A, red goat")
+  expect tab.texts(css(".complaint")) == ["Yours has 2 tiles."]
+  expect tab.texts(css(".tally")) == ["0 of 1 met"]
+  tap_tiles(tab, "blue 4")
+  expect tab.count(css(".complaint")) == 0
+  expect tab.texts(css(".tally")) == ["1 of 1 met"]
+}
