@@ -40,6 +40,30 @@ body {
   box-shadow: 0 6px 0 var(--ink);
 }
 
+.chunky {
+  display: grid;
+  justify-items: center;
+  gap: 0;
+  height: auto;
+  padding: 0.55rem clamp(0.3rem, 1.5vw, 1.1rem);
+  border: var(--outline);
+  border-radius: 14px;
+  background: white;
+  box-shadow: 0 4px 0 var(--ink);
+  color: var(--ink);
+  font-size: clamp(1rem, 3vw, 1.25rem);
+  font-weight: 900;
+  line-height: 1.25;
+  transition: translate 0.08s, box-shadow 0.08s;
+}
+
+.chunky small { color: inherit; font-size: 0.7em; font-weight: 400 }
+.chunky.gold { background: var(--gold) }
+.chunky.pink { background: #ff94c8 }
+.chunky:hover:enabled { filter: brightness(1.06) }
+.chunky:active:enabled { translate: 0 4px; box-shadow: none }
+.chunky:disabled { opacity: 0.45; filter: saturate(0.4) }
+
 h3 {
   margin: 0;
   color: var(--faint-ink);

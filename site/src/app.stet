@@ -1,12 +1,20 @@
+import ./state
 import ./views/board { Board }
 import ./views/checklist { Checklist }
+import ./views/outcome { Outcome }
+import ./views/stakes { Stakes }
 import ./views/window { SiteWindow }
 
 view Page() {
+  live is_open = state.round.stage == :open
+
   <div class="page light">
     <main>
-      <SiteWindow><Board/></SiteWindow>
+      <SiteWindow>
+        if @is_open { <Board/> } else { <Outcome/> }
+      </SiteWindow>
       <Checklist/>
+      if @is_open { <Stakes/> }
     </main>
   </div>
 }

@@ -31,3 +31,5 @@ pub fn toggle(tile: Tile) {
   is_used = @row.has(tile)
   play(:place(tile, if is_used { :rack(hand_size) } else { :row(hand_size) }))
 }
+
+pub fn deal_next() { @slot.change(save => save.deal_next()) }

@@ -38,8 +38,13 @@
   box-shadow: none;
 }
 
-.tray :global(.sortable-handle) { width: 100%; height: 20px; min-height: 0; margin: 0; padding: 0 }
-.tray :global(.sortable-handle svg) { rotate: 90deg }
+.tray :global(.sortable-handle) {
+  width: 100%;
+  height: 20px;
+  min-height: 0;
+  margin: 0;
+  padding: 4px calc(50% - 12px);
+}
 
 .piece {
   position: relative;

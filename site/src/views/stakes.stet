@@ -1,0 +1,37 @@
+// The pot, and the choice between banking it and risking it.
+import ../art/coins { Coins }
+import ../state
+
+pub view Stakes() {
+  live pot = state.round.pot.with_commas()
+  live is_passing = state.round.is_passing()
+  live has_more = state.round.next_requirement() is not none
+
+  <section class="panel stakes" aria-label="The pot">
+    <div class="heap"><Coins stacks={state.round.requirements.size}/></div>
+    <div>
+      <h3>"The pot"</h3>
+      <p class="pot" key={@pot}>{@pot}</p>
+    </div>
+    <button
+      class="chunky gold"
+      aria-label="Bank it"
+      disabled={not @is_passing}
+      on.click={state.play(:bank)}
+    >
+      "Bank it"
+      <small>"Keep {@pot} for good"</small>
+    </button>
+    <button
+      class="chunky pink"
+      aria-label="One more"
+      disabled={not (@is_passing and @has_more)}
+      on.click={state.play(:draw)}
+    >
+      "One more"
+      <small>
+        if @has_more { "Risk it for ×2 or ×3" } else { "There are none left" }
+      </small>
+    </button>
+  </section>
+}
