@@ -64,6 +64,31 @@ body {
 .chunky:active:enabled { translate: 0 4px; box-shadow: none }
 .chunky:disabled { opacity: 0.45; filter: saturate(0.4) }
 
+.minor {
+  height: auto;
+  min-height: 2rem;
+  padding: 0 0.65rem;
+  border: 2px solid var(--ink);
+  border-radius: 1rem;
+  background: white;
+  color: var(--ink);
+  font-size: 0.85rem;
+  font-weight: 700;
+}
+
+.minor:hover:enabled { background: var(--pale) }
+
+dialog {
+  border: var(--outline);
+  border-radius: 18px;
+  background: var(--paper);
+  box-shadow: 0 6px 0 var(--ink);
+  color: var(--ink);
+}
+
+dialog::backdrop { background: #160f33b3 }
+dialog h2 { font-size: 1.4rem; font-weight: 900 }
+
 h3 {
   margin: 0;
   color: var(--faint-ink);

@@ -1,3 +1,4 @@
+import widgets/dialog
 import ./state
 import ./views/board { Board }
 import ./views/checklist { Checklist }
@@ -16,5 +17,6 @@ view Page() {
       <Checklist/>
       if @is_open { <Stakes/> }
     </main>
+    <dialog.ConfirmDialog/>
   </div>
 }

@@ -43,3 +43,8 @@ pub fn tiles_in(tab: BrowserTab, list: Str) -> Text {
 
   labels.join(", ")
 }
+
+pub fn give_up(tab: BrowserTab) {
+  tab.click("Give up")
+  tab.click("Yes, give up")
+}

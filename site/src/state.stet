@@ -5,6 +5,7 @@ import ./rules/game { Game, Seed, max_seed }
 import ./rules/hand { hand_size }
 import ./rules/round { Move }
 import ./rules/save { Save, read_save }
+import ./rules/solver { solve }
 import ./rules/tiles { Tile }
 
 var first_seed = random_seed()
@@ -14,7 +15,16 @@ live slot = storage.slot("save", Save(Game.solo(@first_seed)), from_text: read_s
 
 pub live game = @slot.value.game
 pub live round = @game.round
-pub live row: List<Tile> = @round.hand.row()
+
+// The hand is only searched once the player has given up on it.
+pub live search = if @round.stage == :given_up {
+  some(solve(@round.hand.tiles, @round.requirements))
+} else {
+  none
+}
+
+// The row that's on show: the player's own, or the one that would have worked.
+pub live row: List<Tile> = @search?.solution else @round.hand.row()
 pub live faults = @round.requirements.filter_map(requirement => find_fault(requirement, @row))
 
 pub fn random_seed() -> Seed { Random.below(max_seed + 1) }

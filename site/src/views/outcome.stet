@@ -1,12 +1,12 @@
 // How a round ended.
-import ../rules/solver { solve }
+import ../rules/solver { Search, solve }
 import ../state
 import ../words/demands { demand }
 import ./tile_row { TileRow }
 
 pub view Outcome() {
   <div class="outcome" tabindex="-1" autofocus>
-    <Banked/>
+    if state.search is some(search) { <GivenUp search={search}/> } else { <Banked/> }
     if not state.game.is_over() {
       <button class="chunky pink" on.click={state.deal_next()}>
         if state.game.players.size == 1 {
@@ -36,4 +36,23 @@ view Banked() {
   } else {
     <p class="what-if">"You met every requirement that it had. The form needs to lie down."</p>
   }
+}
+
+view GivenUp(search: Search) {
+  live hand = state.round.hand
+
+  <p class="stamp bad">"Access denied"</p>
+  if search.solution is some(solution) {
+    <p class="headline">"This would have worked"</p>
+    <TileRow tiles={solution} class="solution"/>
+  } else {
+    <p class="headline">"That hand was impossible"</p>
+    <TileRow tiles={@hand.row()} unused={@hand.rack()}/>
+    <p>
+      "We checked all {search.rows_checked.with_commas()} arrangements of these seven tiles, "
+      "and not one works."
+      if @hand.exchanges_left > 0 { " An exchange was your only hope." }
+    </p>
+  }
+  <p>"The pot of {state.round.pot.with_commas()} is gone, but banked points are safe."</p>
 }

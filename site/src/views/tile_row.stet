@@ -1,11 +1,13 @@
 import ../art/tile { TileArt }
 import ../rules/tiles { Tile }
 
-// A row of tiles that's only there to be looked at.
-pub view TileRow(tiles: [Tile], ...ol) {
+// A row of tiles that's only there to be looked at. Any `unused` ones follow it, faded.
+pub view TileRow(tiles: [Tile], unused: [Tile] = [], ...ol) {
   <ol ...>
-    for i, tile in tiles key i {
-      <li style.animation-delay="{i * 70}ms"><TileArt tile={tile}/></li>
+    for i, tile in tiles + unused key i {
+      <li class.unused={i >= tiles.size} style.animation-delay="{i * 70}ms">
+        <TileArt tile={tile}/>
+      </li>
     }
   </ol>
 }

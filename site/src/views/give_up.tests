@@ -1,0 +1,44 @@
+import test_tabs { css, open_tab }
+import ../playing { give_up, open_game, tap_tiles, tiles_in }
+
+with test_tabs
+
+test "giving up shows a row that works, and the list is checked against that row" {
+  tab = open_game()
+  tap_tiles(tab, "red A, red goat, blue 4")
+  tab.click("One more")
+  give_up(tab)
+  expect tab.is_visible("This would have worked")
+  expect tiles_in(tab, ".solution") == "red A, red goat, green 7"
+  expect tab.texts(css(".tally")) == ["2 of 2 met"]
+  expect tab.has_text(css(".outcome"), "The pot of 20 is gone")
+}
+
+test "a hand with no answer is declared impossible" {
+  tab = open_game(deck: [:measures(:legs, :at_least(7))])
+  tap_tiles(tab, "red A, red goat, blue 4")
+  tab.click("One more")
+  give_up(tab)
+  expect tab.is_visible("That hand was impossible")
+  expect tab.has_text(css(".outcome"), "all 13,700 arrangements")
+  expect tab.count(css(".outcome .tile")) == 7 and tab.count(css(".solution")) == 0
+}
+
+test "someone who could bank is warned, and can keep trying" {
+  tab = open_game()
+  tap_tiles(tab, "red A, red goat, blue 4")
+  tab.click("Give up")
+  expect tab.has_text(css("dialog"), "you could bank the pot instead")
+  tab.click("Keep trying")
+  expect tab.is_enabled("Bank it")
+}
+
+test "a question left open in one tab can't give up the next round" {
+  tab = open_game()
+  tab.click("Give up")
+  other = open_tab("/")
+  give_up(other)
+  other.click("Next form")
+  tab.click("Yes, give up")
+  expect tab.is_visible("Form 2 of 3") and tab.is_visible("Give up")
+}
