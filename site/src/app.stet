@@ -1,4 +1,5 @@
 import widgets/dialog
+import widgets/toasts
 import ./state
 import ./views/board { Board }
 import ./views/checklist { Checklist }
@@ -18,5 +19,6 @@ view Page() {
       if @is_open { <Stakes/> }
     </main>
     <dialog.ConfirmDialog/>
+    <toasts.ToastList/>
   </div>
 }

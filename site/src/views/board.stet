@@ -3,6 +3,7 @@ import extra/sortable
 import ../art/tile { TileArt }
 import ../rules/tiles { Tile }
 import ../state
+import ./exchange { ExchangeButton }
 import ./give_up { GiveUpButton }
 
 const row_list = 0
@@ -32,7 +33,7 @@ pub view Board() {
       view row(tile) { <TileButton tile={tile}/> }
     </sortable.Column>
   </div>
-  <header><h3>"Your tiles"</h3><GiveUpButton/></header>
+  <header><h3>"Your tiles"</h3><ExchangeButton/><GiveUpButton/></header>
   <div class="tray rack">
     <sortable.Column board={@board} index={rack_list} label="Your tiles" class="tiles">
       view row(tile) { <TileButton tile={tile}/> }

@@ -1,0 +1,40 @@
+import test_tabs { BrowserTab }
+import ../playing { give_up, open_game, tap_tiles, tiles_in }
+
+with test_tabs
+
+fn trade(tab: BrowserTab, left: Int, tile: Str, pile: Str) {
+  tab.click("Exchange ({left} left)")
+  tab.click("Throw away {tile}")
+  tab.click("Draw {pile}")
+}
+
+test "there are two exchanges, and a reload doesn't bring them back" {
+  tab = open_game()
+  tap_tiles(tab, "red A, red goat")
+  trade(tab, 2, "red A", "an animal")
+  expect tab.is_visible("You traded the red A for the yellow cat.")
+  trade(tab, 1, "green 7", "a letter")
+  tab.reload()
+  expect tiles_in(tab, ".password") == "yellow cat, red goat"
+  expect tiles_in(tab, ".rack") == "blue 4, red Z, yellow K, blue duck, green 2"
+  expect tab.is_disabled("Exchange (0 left)")
+}
+
+test "an exchange that's abandoned costs nothing, and is forgotten" {
+  tab = open_game()
+  tab.click("Exchange (2 left)")
+  tab.click("Throw away red A")
+  tab.click("Keep my tiles")
+  tab.click("Exchange (2 left)")
+  expect tab.is_disabled("Draw a digit")
+}
+
+test "the answer after giving up uses the tiles as they are after an exchange" {
+  tab = open_game(deck: [:measures(:legs, :at_least(7))])
+  tap_tiles(tab, "red A, red goat, blue 4")
+  tab.click("One more")
+  trade(tab, 2, "green 7", "an animal")
+  give_up(tab)
+  expect tiles_in(tab, ".solution") == "red A, red goat, blue 4, yellow cat"
+}
