@@ -3,6 +3,7 @@ import widgets/toasts
 import ./state
 import ./views/board { Board }
 import ./views/checklist { Checklist }
+import ./views/masthead { Masthead }
 import ./views/outcome { Outcome }
 import ./views/stakes { Stakes }
 import ./views/window { SiteWindow }
@@ -11,6 +12,7 @@ view Page() {
   live is_open = state.round.stage == :open
 
   <div class="page light">
+    <Masthead/>
     <main>
       <SiteWindow>
         if @is_open { <Board/> } else { <Outcome/> }

@@ -48,3 +48,9 @@ pub fn give_up(tab: BrowserTab) {
   tab.click("Give up")
   tab.click("Yes, give up")
 }
+
+// Any three tiles meet the first requirement, whatever was dealt.
+pub fn bank_opening_pot(tab: BrowserTab) {
+  for _ in 0..3 { tab.click(css(".rack li:first-child .piece")) }
+  tab.click("Bank it")
+}

@@ -13,6 +13,7 @@ var first_seed = random_seed()
 // The area `:unsent` is the one that outlasts a browser's crash.
 live slot = storage.slot("save", Save(Game.solo(@first_seed)), from_text: read_save, area: :unsent)
 
+pub live vault = @slot.value.vault
 pub live game = @slot.value.game
 pub live round = @game.round
 
@@ -43,3 +44,5 @@ pub fn toggle(tile: Tile) {
 }
 
 pub fn deal_next() { @slot.change(save => save.deal_next()) }
+
+pub fn start(new_game: Game) { @slot.change(save => save.start(new_game)) }

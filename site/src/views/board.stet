@@ -24,7 +24,7 @@ pub view Board() {
     on.move: drop_tile(value),
   )
 
-  <h3>"Choose a password"</h3>
+  <h3>"Choose a password, {state.game.player()}"</h3>
   <div class="tray password">
     if @board.rows(row_list).is_empty() {
       <p class="placeholder">"Tap or drag tiles to put them here"</p>

@@ -1,0 +1,28 @@
+header { display: flex; flex-wrap: wrap; align-items: center; gap: 0.5rem 1.2rem; margin-bottom: 0.9rem }
+h1 { margin: 0; color: white; font-size: clamp(1.15rem, 4.5vw, 1.9rem); font-weight: 900 }
+
+em {
+  display: inline-block;
+  padding: 0 0.25em;
+  border: var(--outline);
+  border-radius: 10px;
+  background: #ff94c8;
+  color: var(--ink);
+  font-style: normal;
+  rotate: -5deg;
+}
+
+nav { display: flex; flex-wrap: wrap; gap: 0.4rem }
+.scores { display: flex; flex: 1 1 auto; flex-wrap: wrap; gap: 0.4rem; margin: 0; padding: 0; list-style: none }
+
+li {
+  margin: 0;
+  padding: 0.15rem 0.75rem;
+  border: 2px solid transparent;
+  border-radius: 1rem;
+  background: var(--dark-desk);
+  color: var(--pale);
+}
+
+li[aria-current="true"] { border-color: var(--gold); color: white }
+strong { color: var(--gold); font-weight: 900 }

@@ -1,0 +1,34 @@
+// The top of the page: the title, the scores and the menu.
+import icons { Icon }
+import ../state
+import ./new_game { NewGameDialog }
+
+type Popup = closed | new_game
+
+pub view Masthead() {
+  var popup = Popup.closed
+
+  <header>
+    <h1>"One More " <em>"Silly"</em> " Requirement"</h1>
+    <Scores/>
+    <nav aria-label="Game">
+      <button class="minor" on.click={@popup = :new_game}>
+        <Icon name={icons.users}/>"New game"
+      </button>
+    </nav>
+  </header>
+  match @popup {
+    :new_game => <NewGameDialog on.close={@popup = :closed}/>
+    :closed => {}
+  }
+}
+
+view Scores() {
+  <ul class="scores" aria-label="Points banked in this game">
+    for seat, name in state.game.players key seat {
+      <li aria-current={seat == state.game.seat()}>
+        "{name} " <strong>{state.game.total(seat).with_commas()}</strong>
+      </li>
+    }
+  </ul>
+}

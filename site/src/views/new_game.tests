@@ -1,0 +1,42 @@
+import test_tabs { css }
+import ../playing { bank_opening_pot, give_up, open_game, tap_tiles, tiles_in }
+
+with test_tabs
+
+test "friends take turns, and each keeps their own score" {
+  tab = open_game()
+  tab.click("New game")
+  tab.click("Add a friend")
+  tab.click("Add a friend")
+  tab.type("Player 3", "Bo")
+  tab.click("Deal")
+  give_up(tab)
+  tab.click("Pass to Bo")
+  expect tab.texts(css(".scores [aria-current=true]")) == ["Bo 0"]
+  expect tab.is_visible("Form 1 of 3") and tab.is_visible("Choose a password, Bo")
+  bank_opening_pot(tab)
+  tab.click("Pass to Ada")
+  expect tab.texts(css(".scores li")) == ["Ada 0", "Bo 10"] and tab.is_visible("Form 2 of 3")
+}
+
+test "a game with no names or a repeated one is refused, and canceling keeps the old game" {
+  tab = open_game(players: ["Ada", "Bo"])
+  tap_tiles(tab, "red goat")
+  tab.click("New game")
+  tab.type("Player 2", "ada")
+  tab.click("Deal")
+  expect tab.is_visible("Sorry, the username “ada” is already taken.")
+  tab.type("Player 1", " ")
+  tab.type("Player 2", "")
+  tab.click("Deal")
+  expect tab.has_text(css("dialog"), "Somebody has to play.")
+  tab.click("Cancel")
+  expect tiles_in(tab, ".password") == "red goat"
+}
+
+test "there's room for six players" {
+  tab = open_game()
+  tab.click("New game")
+  for _ in 0..5 { tab.click("Add a friend") }
+  expect not tab.is_visible("Add a friend")
+}
