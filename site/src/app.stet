@@ -5,6 +5,7 @@ import ./views/board { Board }
 import ./views/checklist { Checklist }
 import ./views/masthead { Masthead }
 import ./views/outcome { Outcome }
+import ./views/results { Results }
 import ./views/stakes { Stakes }
 import ./views/window { SiteWindow }
 
@@ -17,6 +18,7 @@ view Page() {
       <SiteWindow>
         if @is_open { <Board/> } else { <Outcome/> }
       </SiteWindow>
+      if state.game.is_over() { <Results/> }
       <Checklist/>
       if @is_open { <Stakes/> }
     </main>

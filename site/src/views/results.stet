@@ -1,0 +1,49 @@
+// The end of a game: who won, and what everyone banked at each form.
+import fields
+import extra/data_table
+import ../rules/game { Game }
+import ../state
+
+data Standing { name: Text, first: Int, second: Int, third: Int, total: Int }
+pub Standing is fields.Fields
+
+fn standing(game: Game, seat: Size) -> Standing {
+  [first, second, third] =
+    game.scores(seat) else panic("the table has a column for each of three forms")
+  Standing { name: game.players[seat], first, second, third, total: game.total(seat) }
+}
+
+fn announcement(game: Game) -> Text {
+  match game.leaders() {
+    [] => "The forms win this time."
+    [_] if game.players.size == 1 => "You got away with {game.total(0).with_commas()} points!"
+    [winner] => "{winner} wins!"
+    leaders => "{leaders.join(" and ")} tie!"
+  }
+}
+
+pub view Results() {
+  live standings = List.filled_by(state.game.players.size, seat => standing(state.game, seat))
+  live columns = [
+    data_table.column("name", "Player"),
+    data_table.column("first", "Form 1", sortable: false, numeric: true),
+    data_table.column("second", "Form 2", sortable: false, numeric: true),
+    data_table.column("third", "Form 3", sortable: false, numeric: true),
+    data_table.column("total", "Total", numeric: true),
+  ]
+  live table =
+    data_table.table(@standings, row => row.name, @columns, default_sort: "-total", is_paged: false)
+
+  <section class="panel stack results" aria-label="Results">
+    <h2>{announcement(state.game)}</h2>
+    <data_table.Table table={@table} label="Final scores" cards={false}/>
+    <div class="row">
+      <button
+        class="chunky pink"
+        on.click={state.start(Game(state.random_seed(), state.game.players))}
+      >
+        "Play again"
+      </button>
+    </div>
+  </section>
+}

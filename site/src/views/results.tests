@@ -1,0 +1,40 @@
+import test_tabs { BrowserTab, css }
+import ../playing { bank_opening_pot, give_up, open_game, tap_tiles }
+
+with test_tabs
+
+// Plays a round for each of `banks`, and leaves the last one's outcome showing.
+fn play_rounds(tab: BrowserTab, banks: [Bool]) {
+  for i, does_bank in banks {
+    if i > 0 { tab.click(css(".outcome button")) }
+    if does_bank { bank_opening_pot(tab) } else { give_up(tab) }
+  }
+}
+
+test "the results have each form's winnings, with the winner first" {
+  set_time_limit(120s)
+  tab = open_game(players: ["Ada", "Bo"])
+  tap_tiles(tab, "red goat, red A, blue 4")
+  tab.click("One more")
+  tap_tiles(tab, "yellow K")
+  tab.click("Bank it")
+  tab.click("Pass to Bo")
+  play_rounds(tab, [true, false, true, false, true])
+  expect tab.is_visible("Bo wins!")
+  expect tab.texts(css("tbody td, tbody th")).join(" ") == "Bo 10 10 10 30 Ada 20 0 0 20"
+  tab.click("Play again")
+  expect tab.texts(css(".scores li")) == ["Ada 0", "Bo 0"] and tab.is_visible("Form 1 of 3")
+}
+
+test "a solo game ends with its total" {
+  tab = open_game()
+  play_rounds(tab, [true, true, false])
+  expect tab.is_visible("You got away with 20 points!")
+  expect tab.texts(css("tbody td, tbody th")).join(" ") == "Ada 10 10 0 20"
+}
+
+test "nobody wins a game in which nothing was banked" {
+  tab = open_game()
+  play_rounds(tab, [false, false, false])
+  expect tab.is_visible("The forms win this time.")
+}
