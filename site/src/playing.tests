@@ -21,10 +21,11 @@ const usual_deck: List<Requirement> = [
 pub fn open_game(
   players: List<Text> = ["Ada"],
   deck: List<Requirement> = usual_deck,
+  browser: Str = "tab",
 ) -> BrowserTab {
   round = json.encode(Round(Deal { hand: Hand(tiles, spares), deck }))
   game = `{"game": {"seed": 7, "players": PLAYERS, "round": ROUND}}`
-  tab = open_tab("/")
+  tab = open_tab("/", browser: browser)
   tab.store(:unsent, "save", game.replace("PLAYERS", json.encode(players)).replace("ROUND", round))
   tab
 }

@@ -2,8 +2,9 @@
 import icons { Icon }
 import ../state
 import ./new_game { NewGameDialog }
+import ./vault { VaultDialog }
 
-type Popup = closed | new_game
+type Popup = closed | vault | new_game
 
 pub view Masthead() {
   var popup = Popup.closed
@@ -12,12 +13,14 @@ pub view Masthead() {
     <h1>"One More " <em>"Silly"</em> " Requirement"</h1>
     <Scores/>
     <nav aria-label="Game">
+      <button class="minor" on.click={@popup = :vault}><Icon name={icons.vault}/>"Vault"</button>
       <button class="minor" on.click={@popup = :new_game}>
         <Icon name={icons.users}/>"New game"
       </button>
     </nav>
   </header>
   match @popup {
+    :vault => <VaultDialog on.close={@popup = :closed}/>
     :new_game => <NewGameDialog on.close={@popup = :closed}/>
     :closed => {}
   }

@@ -1,0 +1,53 @@
+import test_tabs { BrowserTab, css, open_tab }
+import ../playing { bank_opening_pot, give_up, open_game, tap_tiles }
+
+with test_tabs
+
+fn read_vault(tab: BrowserTab) -> Text {
+  tab.click("Vault")
+  cells = tab.texts(css("dialog tbody td, dialog tbody th")).join(" ")
+  tab.click("Close")
+  cells
+}
+
+test "the vault starts empty" {
+  tab = open_tab("/")
+  tab.click("Vault")
+  expect tab.is_visible("Nothing yet. Bank a pot!")
+}
+
+test "banked points outlast giving up, a new game and a reload" {
+  tab = open_game()
+  bank_opening_pot(tab)
+  tab.click("Next form")
+  give_up(tab)
+  tab.click("New game")
+  tab.type("Player 1", "ADA")
+  tab.click("Deal")
+  bank_opening_pot(tab)
+  tab.reload()
+  expect read_vault(tab) == "Ada 10 20"
+}
+
+test "a tab that hasn't heard of another's banking neither erases it nor banks it again" {
+  button = each("Bank it", "One more")
+  tab = open_game()
+  tap_tiles(tab, "red goat, blue 4, green 7")
+  other = open_game(browser: "other")
+  bank_opening_pot(other)
+  tab.store(:unsent, "save", other.stored(:unsent, "save"), is_heard: false)
+  tab.click(button)
+  tab.reload()
+  expect read_vault(tab) == "Ada 10 10"
+}
+
+test "points that are banked while storage is full are saved once there's room" {
+  tab = open_game()
+  tab.set_storage_full(true)
+  bank_opening_pot(tab)
+  expect read_vault(tab) == "Ada 10 10"
+  tab.set_storage_full(false)
+  tab.click("Next form")
+  tab.reload()
+  expect read_vault(tab) == "Ada 10 10"
+}
