@@ -1,13 +1,13 @@
 main {
   display: grid;
   grid-template:
-    "form checklist" auto
-    "stakes checklist" 1fr / minmax(0, 3fr) minmax(0, 2fr);
+    "form demands" auto
+    "stakes demands" 1fr / minmax(0, 3fr) minmax(0, 2fr);
   align-items: start;
   gap: 1.1rem 1.4rem;
 }
 
-main > :global(.checklist) { grid-area: checklist }
+.demands { grid-area: demands }
 
 @media (max-width: 56rem) {
   main { display: flex; flex-direction: column; align-items: stretch }

@@ -3,6 +3,7 @@ import widgets/toasts
 import ./state
 import ./views/board { Board }
 import ./views/checklist { Checklist }
+import ./views/heckler { Heckler }
 import ./views/masthead { Masthead }
 import ./views/outcome { Outcome }
 import ./views/results { Results }
@@ -19,7 +20,7 @@ view Page() {
         if @is_open { <Board/> } else { <Outcome/> }
       </SiteWindow>
       if state.game.is_over() { <Results/> }
-      <Checklist/>
+      <div class="demands"><Checklist/><Heckler/></div>
       if @is_open { <Stakes/> }
     </main>
     <dialog.ConfirmDialog/>
