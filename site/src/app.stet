@@ -1,6 +1,7 @@
 import widgets/dialog
 import widgets/toasts
 import ./state
+import ./typing
 import ./views/board { Board }
 import ./views/checklist { Checklist }
 import ./views/heckler { Heckler }
@@ -13,7 +14,7 @@ import ./views/window { SiteWindow }
 view Page() {
   live is_open = state.round.stage == :open
 
-  <div class="page light">
+  <div class="page light" on.keydown={typing.press(event)}>
     <Masthead/>
     <main>
       <SiteWindow>

@@ -43,6 +43,10 @@ pub fn toggle(tile: Tile) {
   play(:place(tile, if is_used { :rack(hand_size) } else { :row(hand_size) }))
 }
 
+pub fn clear_row() {
+  for tile in copy @row { toggle(tile) }
+}
+
 pub fn deal_next() { @slot.change(save => save.deal_next()) }
 
 pub fn start(new_game: Game) { @slot.change(save => save.start(new_game)) }

@@ -24,7 +24,12 @@ pub view Board() {
     on.move: drop_tile(value),
   )
 
-  <h3>"Choose a password, {state.game.player()}"</h3>
+  <header>
+    <h3>"Choose a password, {state.game.player()}"</h3>
+    <button class="minor" disabled={state.row.is_empty()} on.click={state.clear_row()}>
+      "Clear"
+    </button>
+  </header>
   <div class="tray password">
     if @board.rows(row_list).is_empty() {
       <p class="placeholder">"Tap or drag tiles to put them here"</p>

@@ -1,10 +1,11 @@
 // The top of the page: the title, the scores and the menu.
 import icons { Icon }
 import ../state
+import ./help { HelpDialog }
 import ./new_game { NewGameDialog }
 import ./vault { VaultDialog }
 
-type Popup = closed | vault | new_game
+type Popup = closed | help | vault | new_game
 
 pub view Masthead() {
   var popup = Popup.closed
@@ -13,6 +14,9 @@ pub view Masthead() {
     <h1>"One More " <em>"Silly"</em> " Requirement"</h1>
     <Scores/>
     <nav aria-label="Game">
+      <button class="minor" on.click={@popup = :help}>
+        <Icon name={icons.book_open}/>"How to play"
+      </button>
       <button class="minor" on.click={@popup = :vault}><Icon name={icons.vault}/>"Vault"</button>
       <button class="minor" on.click={@popup = :new_game}>
         <Icon name={icons.users}/>"New game"
@@ -20,6 +24,7 @@ pub view Masthead() {
     </nav>
   </header>
   match @popup {
+    :help => <HelpDialog on.close={@popup = :closed}/>
     :vault => <VaultDialog on.close={@popup = :closed}/>
     :new_game => <NewGameDialog on.close={@popup = :closed}/>
     :closed => {}

@@ -1,0 +1,32 @@
+import widgets/dialog
+
+pub view HelpDialog(on.close) {
+  <dialog.Dialog aria-label="How to play" on.close={on.close()}>
+    <div class="stack">
+      <h2>"How to play"</h2>
+      <p>
+        <strong>"Make a password."</strong>
+        " Tap or drag some of your seven tiles into the box until every requirement is met."
+      </p>
+      <p>
+        <strong>"Bank it, or take one more."</strong>
+        " Each new requirement multiplies the pot by 2 or 3. The form reads your password and "
+        "looks for something that it lacks, and your tiles may not be up to it."
+      </p>
+      <p>
+        <strong>"Stuck?"</strong>
+        " You have two tile exchanges at each form. If you give up you lose the pot, but never "
+        "what you've banked. The best total after three forms wins."
+      </p>
+      <p>
+        <strong>"You can type, too."</strong>
+        " Press a tile's letter or digit, or an animal's initial, such as "
+        <kbd>"G"</kbd>
+        " for the goat. "
+        <kbd>"Backspace"</kbd>
+        " takes one back."
+      </p>
+      <button class="primary" on.click={on.close()}>"Got it"</button>
+    </div>
+  </dialog.Dialog>
+}
