@@ -4,6 +4,7 @@ import ./state
 import ./typing
 import ./views/board { Board }
 import ./views/checklist { Checklist }
+import ./views/dare { DareBanner }
 import ./views/heckler { Heckler }
 import ./views/masthead { Masthead }
 import ./views/outcome { Outcome }
@@ -16,6 +17,7 @@ view Page() {
 
   <div class="page light" on.keydown={typing.press(event)}>
     <Masthead/>
+    <DareBanner/>
     <main>
       <SiteWindow>
         if @is_open { <Board/> } else { <Outcome/> }

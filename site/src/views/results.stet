@@ -3,6 +3,7 @@ import fields
 import extra/data_table
 import ../rules/game { Game }
 import ../state
+import ./dare { DareButton }
 
 data Standing { name: Text, first: Int, second: Int, third: Int, total: Int }
 pub Standing is fields.Fields
@@ -44,6 +45,7 @@ pub view Results() {
       >
         "Play again"
       </button>
+      <DareButton/>
     </div>
   </section>
 }

@@ -1,0 +1,32 @@
+import test_tabs { css, open_tab }
+import ../playing { give_up, open_game, tap_tiles, tiles_in }
+
+with test_tabs
+
+test "a friend who opens the link is dealt the same tiles" {
+  tab = open_game()
+  give_up(tab)
+  tab.click("Next form")
+  second_hand = tiles_in(tab, ".rack")
+  give_up(tab)
+  tab.click("Next form")
+  give_up(tab)
+  tab.click("Dare a friend")
+  expect (tab.copied() else "").ends_with("/?deal=7")
+
+  friend = open_tab("/?deal=7", browser: "friend")
+  friend.click("Take the dare")
+  expect friend.count(css(".dare")) == 0
+  give_up(friend)
+  friend.click("Next form")
+  expect tiles_in(friend, ".rack") == second_hand
+}
+
+test "a dare that's declined or garbled leaves the game alone" {
+  tab = open_game()
+  tap_tiles(tab, "red goat")
+  tab.visit("/?deal=12")
+  tab.click("No thanks")
+  tab.visit("/?deal=goat")
+  expect tab.count(css(".dare")) == 0 and tiles_in(tab, ".password") == "red goat"
+}
