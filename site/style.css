@@ -33,6 +33,8 @@ body {
   outline: none;
 }
 
+.panel, dialog { --background: var(--paper); --card: var(--paper); --popover: var(--paper) }
+
 .panel {
   border: var(--outline);
   border-radius: 18px;
@@ -57,6 +59,7 @@ body {
   transition: translate 0.08s, box-shadow 0.08s;
 }
 
+.chunky:not(:has(small)) { padding-inline: 1rem }
 .chunky small { color: inherit; font-size: 0.7em; font-weight: 400 }
 .chunky.gold { background: var(--gold) }
 .chunky.pink { background: #ff94c8 }
@@ -88,6 +91,11 @@ dialog {
 
 dialog::backdrop { background: #160f33b3 }
 dialog h2 { font-size: 1.4rem; font-weight: 900 }
+
+/* These override the widths that data_table sets, which are too wide for a phone. */
+table { width: 100% !important; min-width: 0 !important; table-layout: auto }
+th, td { min-width: 0; background: var(--paper); font-size: clamp(0.8rem, 3vw, 1rem) }
+td:last-child { font-weight: 900 }
 
 h3 {
   margin: 0;

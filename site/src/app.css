@@ -1,14 +1,18 @@
-main {
-  display: grid;
-  grid-template:
-    "form demands" auto
-    "stakes demands" 1fr / minmax(0, 3fr) minmax(0, 2fr);
-  align-items: start;
-  gap: 1.1rem 1.4rem;
-}
+main { display: flex; flex-direction: column; gap: 1rem 1.4rem }
 
-.demands { grid-area: demands }
+@media (width > 56rem) {
+  main {
+    display: grid;
+    grid-template:
+      "form demands" auto
+      "stakes demands" auto
+      "heckler demands" 1fr / minmax(0, 3fr) minmax(0, 2fr);
+    align-items: start;
+  }
 
-@media (max-width: 56rem) {
-  main { display: flex; flex-direction: column; align-items: stretch }
+  .demands, .demands :global(.checklist) { grid-area: demands }
+
+  /* A long list would push the padlock off the screen, so it moves under the pot. */
+  .crowded { display: contents }
+  .crowded :global(.heckler) { grid-area: heckler; grid-template-columns: 5rem 1fr; margin: 0 }
 }

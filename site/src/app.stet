@@ -23,7 +23,9 @@ view Page() {
         if @is_open { <Board/> } else { <Outcome/> }
       </SiteWindow>
       if state.game.is_over() { <Results/> }
-      <div class="demands"><Checklist/><Heckler/></div>
+      <div class="demands" class.crowded={state.round.requirements.size > 6}>
+        <Checklist/><Heckler/>
+      </div>
       if @is_open { <Stakes/> }
     </main>
     <dialog.ConfirmDialog/>

@@ -1,5 +1,46 @@
-import test_tabs { css, open_tab }
+import test_tabs { BrowserTab, css, open_tab }
+import ./playing { give_up, open_game, piece, tiles_in }
 
 with test_tabs
 
+fn type_row(tab: BrowserTab, keys: Str) {
+  for key in keys.chars { tab.press("{key}") }
+}
+
 test "a first visit is dealt seven tiles" { expect open_tab("/").count(css(".tile")) == 7 }
+
+test "a real deal can be played to its tenth requirement on a phone, and everything fits" {
+  set_time_limit(120s)
+  tab = open_tab("/?deal=3")
+  tab.resize(360, 700)
+  tab.click("Take the dare")
+  for keys in "cgb cge cgeb29 c9geb2 9geb2 9ge2b 9e2b be29 beg29".words() {
+    type_row(tab, keys)
+    tab.click("One more")
+    tab.click("Clear")
+  }
+
+  // Eight of the nine draws were doubles and one was a triple: 10 × 256 × 3.
+  type_row(tab, "bge29")
+  expect tab.texts(css(".pot")) == ["7,680"] and tab.is_disabled("One more")
+  expect not tab.overflows_horizontally(css("html"))
+  tab.click("Bank it")
+  for _ in 0..2 {
+    tab.click("Next form")
+    give_up(tab)
+  }
+
+  expect tab.texts(css("tbody td, tbody th")).join(" ") == "Guest 7,680 0 0 7,680"
+  table = tab.bounding_box(css("table"))
+  expect table.x + table.width <= 360.0
+}
+
+test "a finger can tap a tile in, and drag another by its grip" {
+  tab = open_game()
+  tab.tap(piece("red A"))
+  tab.finger_down("Move blue duck", 20.0, 8.0)
+  tab.finger_move(css(".password ul"), 300.0, 50.0)
+  tab.finger_move(css(".password ul"), 320.0, 50.0)
+  tab.finger_up()
+  expect tiles_in(tab, ".password") == "red A, blue duck"
+}

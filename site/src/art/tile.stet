@@ -7,7 +7,9 @@ pub view TileArt(tile: Tile) {
     <Blank/>
     if tile.face is :animal(animal) {
       <g transform="translate(10 9)"><AnimalArt animal={animal}/></g>
-      <text class="caption" x="40" y="82">{tile.label()}</text>
+      <text class="caption" x="40" y="82">
+        {tile.color.name}<tspan class="species">" {animal.name}"</tspan>
+      </text>
     } else {
       <text class="symbol" x="40" y="60">{tile.face.label()}</text>
       <text class="caption" x="40" y="82">{tile.color.name}</text>

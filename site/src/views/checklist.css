@@ -56,3 +56,15 @@ li.failed { --tone: var(--bad); background: #ffe6e6 }
   color: var(--pale);
   text-align: center;
 }
+
+/* Only a few fit beneath the tiles here, so failures go first and the rest shrink to a line. */
+@media (max-width: 56rem) {
+  ol { gap: 0.25rem }
+  li { gap: 0.5rem; padding: 0.25rem 0.5rem; border-width: 2px; font-size: 0.88rem }
+  li.failed { order: -1 }
+  li:not(.failed) .notes { display: none }
+  .notes { font-size: 0.8rem }
+  .mark { width: 1.4rem; height: 1.4rem }
+  .worth { padding: 0 0.3rem }
+  .deck { padding: 0.3rem; font-size: 0.88rem }
+}

@@ -29,7 +29,7 @@ pub view ExchangeButton() {
 view ExchangeDialog(on.close) {
   var chosen: Tile? = none
 
-  <dialog.Dialog aria-label="Exchange a tile" on.close={on.close()}>
+  <dialog.Dialog class="exchange" aria-label="Exchange a tile" on.close={on.close()}>
     <div class="stack">
       <h2>"Exchange a tile"</h2>
       <h3>"1. Pick one to throw away"</h3>
@@ -61,7 +61,7 @@ view ExchangeDialog(on.close) {
           </button>
         }
       </div>
-      <button class="ghost" on.click={on.close()}>"Keep my tiles"</button>
+      <button class="minor" on.click={on.close()}>"Keep my tiles"</button>
     </div>
   </dialog.Dialog>
 }

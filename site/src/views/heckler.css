@@ -4,7 +4,7 @@
   align-items: center;
   justify-items: start;
   gap: 0.8rem;
-  margin-top: 1rem;
+  margin-top: clamp(0.8rem, 2.5vw, 1.8rem);
 }
 
 p {

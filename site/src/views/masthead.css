@@ -26,3 +26,8 @@ li {
 
 li[aria-current="true"] { border-color: var(--gold); color: white }
 strong { color: var(--gold); font-weight: 900 }
+
+@media (max-width: 34rem) {
+  header { gap: 0.4rem; margin-bottom: 0.6rem }
+  .scores { justify-content: end; font-size: 0.8rem }
+}

@@ -4,6 +4,7 @@ import extra/data_table
 import ../rules/game { Game }
 import ../state
 import ./dare { DareButton }
+import ./points_table { PointsTable }
 
 data Standing { name: Text, first: Int, second: Int, third: Int, total: Int }
 pub Standing is fields.Fields
@@ -37,7 +38,7 @@ pub view Results() {
 
   <section class="panel stack results" aria-label="Results">
     <h2>{announcement(state.game)}</h2>
-    <data_table.Table table={@table} label="Final scores" cards={false}/>
+    <PointsTable table={@table} label="Final scores"/>
     <div class="row">
       <button
         class="chunky pink"

@@ -8,9 +8,9 @@
 
 .pot { margin: 0; font-size: 2.3rem; font-weight: 900; line-height: 1.1; animation: pop 0.4s }
 
-/* On a narrow screen the list is above this, and can be long, so the choice stays in reach. */
+/* On a narrow screen this is below the list, and comes into reach once there's a choice to make. */
 @media (max-width: 56rem) and (min-height: 34rem) {
-  .stakes { position: sticky; bottom: 0.7rem; z-index: 1 }
+  .stakes:has(:enabled) { position: sticky; bottom: 0.7rem; z-index: 1 }
 }
 
 @media (max-width: 34rem) {

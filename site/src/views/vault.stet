@@ -3,6 +3,7 @@ import fields
 import extra/data_table
 import widgets/dialog
 import ../state
+import ./points_table { PointsTable }
 
 data Entry { name: Text, best_pot: Int, total: Int }
 pub Entry is fields.Fields
@@ -26,12 +27,7 @@ pub view VaultDialog(on.close) {
     <div class="stack">
       <h2>"The vault"</h2>
       <p>"Every point that's banked in this browser stays here, from game to game."</p>
-      <data_table.Table
-        table={@table}
-        label="Banked points"
-        empty="Nothing yet. Bank a pot!"
-        cards={false}
-      />
+      <PointsTable table={@table} label="Banked points"/>
       <button autofocus on.click={on.close()}>"Close"</button>
     </div>
   </dialog.Dialog>

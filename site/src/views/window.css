@@ -47,6 +47,9 @@ hgroup p { margin: 0; color: var(--faint-ink); font-style: italic }
 
 @media (max-width: 34rem) {
   .dots { display: none }
-  h2 { font-size: 1.2rem }
-  hgroup p { font-size: 0.85rem }
+  .title-bar { padding: 0.2rem 0.6rem }
+  .content { gap: 0.3rem; padding-block: 0.4rem 0.5rem }
+  hgroup { margin: 0 }
+  h2 { font-size: 1.1rem }
+  hgroup p { font-size: 0.8rem }
 }

@@ -74,7 +74,7 @@ pub fn small_print(requirement: Requirement) -> Text {
     :outnumbers(_, _) => "In case it comes to a vote."
     :sorted(:letter) => "Our filing clerk is very tired."
     :sorted(:digit) => "Our investors like to see growth."
-    :sorted(:animal) => "That's {Animal.all.map(it => it.name).join(", ")}."
+    :sorted(:animal) => "By size: {Animal.all.map(it => it.name).join(", ")}."
     :mixed_colors => "They start to conspire."
     :matching_ends => "Like a hat and shoes."
   }
