@@ -44,3 +44,22 @@ test "a finger can tap a tile in, and drag another by its grip" {
   tab.finger_up()
   expect tiles_in(tab, ".password") == "red A, blue duck"
 }
+
+test "a double click on the last Bank it leaves the results showing" {
+  set_time_limit(120s)
+  tab = open_game()
+  tab.resize(390, each(640, 680, 720, 760))
+  for _ in 0..2 {
+    give_up(tab)
+    tab.click("Next form")
+  }
+
+  for _ in 0..3 { tab.click(css(".rack li:first-child .piece")) }
+  tab.double_click("Bank it")
+  expect tab.is_visible("You got away with 10 points!")
+}
+
+test "clicking about at random breaks nothing" {
+  set_time_limit(120s)
+  open_game(players: ["Ada", "Bo"]).run_random_steps(150)
+}
