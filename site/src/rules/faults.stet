@@ -10,12 +10,33 @@ pub type Fault =
   | stray(at: Int)
   | clash(left: Int, right: Int)
 
+// A fault never misreports a number, or blames a tile that has done nothing wrong.
+spec fn is_truthful(fault: Fault, requirement: Requirement, row: [Tile]) -> Bool {
+  match (fault, requirement) {
+    (:measured(amount), :measures(measure, _)) => amount == measure.of(row)
+    (:outnumbered(many, few), :outnumbers(one, other)) => {
+      many == count_of(row, one) and few == count_of(row, other)
+    }
+    (:missing, :placed(_, _) | :between(_, _) | :matching_ends) => true
+    (:stray(at), :placed(place, kind)) =>
+      position_of(place, row.size) == at and not is_at(row, at, kind)
+    (:stray(at), :escorted(guest, escort)) => {
+      is_at(row, at, guest) and not is_at(row, at - 1, escort) and not is_at(row, at + 1, escort)
+    }
+    (:clash(left, right), _) => {
+      0 <= left < right < row.size
+        and not is_met(requirement, [row[left], row[right]])
+        and (if requirement is :apart(_, _) | :mixed_colors { right == left + 1 })
+        and (if requirement is :matching_ends { right - left == row.size - 1 })
+    }
+    else => false
+  }
+}
+
 pub fn find_fault(requirement: Requirement, row: [Tile]) -> Fault? {
   claim (result is none) == is_met(requirement, row)
 
-  // A fault only blames tiles that are in the row.
-  claim if result is some(:stray(at)) { 0 <= at < row.size }
-  claim if result is some(:clash(left, right)) { 0 <= left < right < row.size }
+  claim if result is some(fault) { is_truthful(fault, requirement, row) }
 
   match requirement {
     :measures(measure, target) => {
