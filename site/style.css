@@ -47,7 +47,7 @@ body {
   justify-items: center;
   gap: 0;
   height: auto;
-  padding: 0.55rem clamp(0.3rem, 1.5vw, 1.1rem);
+  padding: 0.55rem 0.4rem;
   border: var(--outline);
   border-radius: 14px;
   background: white;
@@ -56,6 +56,7 @@ body {
   font-size: clamp(1rem, 3vw, 1.25rem);
   font-weight: 900;
   line-height: 1.25;
+  white-space: normal;
   transition: translate 0.08s, box-shadow 0.08s;
 }
 

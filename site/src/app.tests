@@ -23,7 +23,12 @@ test "a real deal can be played to its tenth requirement on a phone, and everyth
   // Eight of the nine draws were doubles and one was a triple: 10 × 256 × 3.
   type_row(tab, "bge29")
   expect tab.texts(css(".pot")) == ["7,680"] and tab.is_disabled("One more")
-  expect not tab.overflows_horizontally(css("html"))
+  for width in [1280, 1000, 900, 560, 360] {
+    tab.resize(width, 700)
+    expect not tab.overflows_horizontally(css("html"))
+    expect not tab.overflows_horizontally(css(".stakes"))
+  }
+
   tab.click("Bank it")
   for _ in 0..2 {
     tab.click("Next form")

@@ -1,6 +1,6 @@
 .stakes {
   display: grid;
-  grid-template-columns: 7rem minmax(6.5rem, auto) 1fr 1fr;
+  grid-template-columns: minmax(0, 0.6fr) auto 1fr 1fr;
   align-items: center;
   gap: 0.8rem;
   padding: 0.7rem 1.2rem;
