@@ -57,11 +57,12 @@ h3 { flex: 1; white-space: nowrap }
   border-radius: 16%;
   background: none;
   cursor: grab;
-  transition: translate 0.12s;
 }
 
+/* Only the drawing lifts. If the button did, it would slip from under the pointer and flicker. */
 @media (hover: hover) {
-  .piece:hover { translate: 0 -3px }
+  .piece :global(.tile) { transition: translate 0.12s }
+  .piece:hover :global(.tile) { translate: 0 -3px }
 }
 
 .blamed { animation: shake 0.4s }
