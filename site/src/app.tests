@@ -53,6 +53,7 @@ test "a finger can tap a tile in, and drag another by its grip" {
 test "a double click on the last Bank it leaves the results showing" {
   set_time_limit(120s)
   tab = open_game()
+  tab.set_reduced_motion(true)
   tab.resize(390, each(640, 680, 720, 760))
   for _ in 0..2 {
     give_up(tab)

@@ -29,3 +29,11 @@ test "the vault is rescued from a save whose game can't be read" {
   rescued = read_save(damaged) else panic("the vault was lost")
   expect rescued.banked("Ada") == 10 and rescued.game.players == ["Guest"]
 }
+
+test "a small pot adds to the total, and leaves a bigger best pot alone" {
+  var save = Save { game: Game(1, ["Ada"]) }
+  save.vault["Ada"] = Account { total: 100, best_pot: 80 }
+  for tile in copy save.game.round.hand.tiles[..3] { save.play(:place(tile, :row(0))) }
+  save.play(:bank)
+  expect save.vault.get("Ada") == Account { total: 110, best_pot: 80 }
+}

@@ -70,3 +70,26 @@ test "a form that has run out of requirements can only be banked" {
   tab.click("Bank it")
   expect tab.has_text(css(".what-if"), "You met every requirement")
 }
+
+test "what would have come next is judged together with the requirements before it" {
+  tab = open_game(deck: [:placed(:first, :vowel), :placed(:last, :vowel)])
+  tap_tiles(tab, "red goat, blue 4, green 7")
+  tab.click("One more")
+  tab.click("Clear")
+  tap_tiles(tab, "red A, red goat, blue 4")
+  tab.click("Bank it")
+  expect tab.has_text(css(".what-if"), "couldn't have done it")
+}
+
+test "a tab that's out of date can't risk a pot that it hasn't shown" {
+  tab = open_game()
+  tap_tiles(tab, "red goat, blue 4, green 7")
+  other = open_game(browser: "other")
+  tap_tiles(other, "red goat, red A, blue 4")
+  other.click("One more")
+  tap_tiles(other, "yellow K")
+  tab.store(:unsent, "save", other.stored(:unsent, "save"), is_heard: false)
+  tab.click("One more")
+  tab.reload()
+  expect tab.texts(css(".pot")) == ["20"]
+}
