@@ -8,8 +8,7 @@ pub view Outcome() {
   <div class="outcome" tabindex="-1" autofocus>
     if state.search is some(search) { <GivenUp search={search}/> } else { <Banked/> }
     if not state.game.is_over() {
-      // The second half of a double click on "Bank it" or "Yes, give up" may land here.
-      <button class="chunky pink" on.click={if event.click_count < 2 { state.deal_next() }}>
+      <button class="chunky pink" on.click={state.deal_next()}>
         if state.game.players.size == 1 {
           "Next form"
         } else {

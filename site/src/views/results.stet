@@ -24,10 +24,7 @@ fn announcement(game: Game) -> Text {
   }
 }
 
-fn play_again(click: PointerEvent) {
-  // The second half of a double click on "Bank it" mustn't sweep the results away.
-  if click.click_count < 2 { state.start(Game(state.random_seed(), state.game.players)) }
-}
+fn play_again() { state.start(Game(state.random_seed(), state.game.players)) }
 
 pub view Results() {
   live standings = List.filled_by(state.game.players.size, seat => standing(state.game, seat))
@@ -45,7 +42,7 @@ pub view Results() {
     <h2>{announcement(state.game)}</h2>
     <PointsTable table={@table} label="Final scores"/>
     <div class="row">
-      <button class="chunky pink" on.click={play_again(event)}>"Play again"</button>
+      <button class="chunky pink" on.click={play_again()}>"Play again"</button>
       <DareButton/>
     </div>
   </section>
