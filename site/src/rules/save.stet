@@ -43,12 +43,54 @@ pub fn Save.deal_next(edit self) { @game.deal_next() }
 
 pub fn Save.start(edit self, take game: Game) { @game = game }
 
-data VaultAlone { vault: Map<Text, Account> }
-VaultAlone is Json
+// Each of these reads one part of a save, whatever has happened to the parts beside it.
+data GameAlone is Json { game: Game }
+data VaultAlone is Json { vault: Map<Text, json.RawJson> }
+data TotalAlone is Json { total: Points }
+data BestPotAlone is Json { best_pot: Points }
 
-// If the saved game is damaged, the vault is still read, and goes on with a fresh game.
+spec fn keeps_total(entry: Str, account: Account?) -> Bool {
+  every saved: TotalAlone {
+    if json.means(entry, saved) { account?.total == saved.total }
+  }
+}
+
+// A damaged save keeps every part that can still be read. A damaged game gives way to a fresh one.
 pub fn read_save(text: Str) -> Save? {
+  claim every written: Save {
+    if json.means(text, written) { result == written }
+  }
+
+  // Damage to the game, or to another account, never costs a player a point.
+  claim if json.try_decode<Save>(text) returns none
+      and json.try_decode<VaultAlone>(text) returns some(found) {
+    result is some(save)
+      and every name, entry in found.vault { keeps_total(entry.text(), save.vault.get(name)) }
+  }
+
   if json.try_decode<Save>(text) is some(whole) { return whole }
-  rescued = try json.try_decode<VaultAlone>(text)
-  Save { game: Game.solo(1), vault: rescued.vault }
+  game = json.try_decode<GameAlone>(text)?.game
+  entries = json.try_decode<VaultAlone>(text)?.vault else return Save(try game)
+  var vault = Map<Text, Account>()
+  for name, entry in entries {
+    invariant every done, saved in entries {
+      _rest.has(done) or keeps_total(saved.text(), vault.get(done))
+    }
+
+    vault[name] = rescue_account(entry.text())
+  }
+
+  Save { game: game else Game.solo(1), vault }
+}
+
+// A player whose total is damaged had banked at least their best pot.
+fn rescue_account(text: Str) -> Account {
+  claim keeps_total(text, result)
+
+  best_pot = json.try_decode<BestPotAlone>(text)?.best_pot else 0
+  Account { total: json.try_decode<TotalAlone>(text)?.total else best_pot, best_pot }
+}
+
+pub proof fn a_save_reads_back(save: Save) {
+  claim if json.encode(save) returns text and read_save(text) returns found { found == save }
 }

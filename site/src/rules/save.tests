@@ -37,3 +37,38 @@ test "a small pot adds to the total, and leaves a bigger best pot alone" {
   save.play(:bank)
   expect save.vault.get("Ada") == Account { total: 110, best_pot: 80 }
 }
+
+fn with_account(entry: Str) -> Save {
+  damaged = json.encode(after_banking()).replace(`"vault":{`, `"vault":{"Bo":` + entry + ",")
+  read_save(damaged) else panic("the vault was lost")
+}
+
+test "a damaged account keeps what can be read of it, and harms nothing else" {
+  (entry, total, best_pot) = each(
+    (`{"total":-1,"best_pot":10}`, 10, 10),
+    (`{"total":1e99,"best_pot":20}`, 20, 20),
+    (`{"total":70,"best_pot":"lots"}`, 70, 0),
+    (`{"total":null,"best_pot":-1}`, 0, 0),
+    (`[30]`, 0, 0),
+    (`null`, 0, 0),
+  )
+
+  rescued = with_account(entry)
+  expect rescued.vault.get("Bo") == Account { total, best_pot }
+  expect rescued.vault.get("Ada") == Account { total: 10, best_pot: 10 }
+  expect rescued.game == after_banking().game
+}
+
+test "an account is rescued when both the game and its neighbor are damaged" {
+  rescued = read_save(`{"game":3,"vault":{"Bo":"?","Ada":{"total":50,"best_pot":40}}}`)
+  expect rescued?.vault.get("Ada") == Account { total: 50, best_pot: 40 }
+}
+
+test "the game's scores outlast a vault that can't be read at all" {
+  game = after_banking().game
+  expect read_save(json.fill(`{"game": ?, "vault": 3}`, game)) == Save(game)
+}
+
+test "text that has neither a game nor a vault isn't a save" {
+  expect read_save(each("", "[]", `{}`, `{"game":3,"vault":3}`)) is none
+}

@@ -51,3 +51,31 @@ test "points that are banked while storage is full are saved once there's room" 
   tab.reload()
   expect read_vault(tab) == "Ada 10 10"
 }
+
+// Opens the page on a save in which Guest has banked 10 points, once `sound` has become `damaged`.
+fn open_damaged(sound: Str, damaged: Str) -> BrowserTab {
+  tab = open_game(players: ["Guest"])
+  bank_opening_pot(tab)
+  saved = tab.stored(:unsent, "save") else panic("nothing was saved")
+  expect saved.contains(sound)
+  tab.store(:unsent, "save", saved.replace(sound, damaged), is_heard: false)
+  tab.reload()
+  tab
+}
+
+test "one damaged account takes neither the other accounts nor the game with it" {
+  tab = open_damaged(`"vault":{`, `"vault":{"Bo":{"total":-1,"best_pot":10},`)
+  expect read_vault(tab) == "Bo 10 10 Guest 10 10"
+  tab.click("Next form")
+  bank_opening_pot(tab)
+  tab.reload()
+  expect read_vault(tab) == "Guest 10 20 Bo 10 10"
+  expect (tab.stored(:unsent, "save.replaced") else "").contains(`"total":-1`)
+}
+
+test "a save that isn't JSON is set aside before a new one takes its place" {
+  tab = open_damaged(`"seed":`, `"seed"`)
+  damaged = tab.stored(:unsent, "save")
+  bank_opening_pot(tab)
+  expect tab.stored(:unsent, "save.unread") == damaged
+}
