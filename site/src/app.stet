@@ -1,5 +1,6 @@
 import widgets/dialog
 import widgets/toasts
+import ./rules/save { Save }
 import ./state
 import ./typing
 import ./views/board { Board }
@@ -11,6 +12,13 @@ import ./views/outcome { Outcome }
 import ./views/results { Results }
 import ./views/stakes { Stakes }
 import ./views/window { SiteWindow }
+
+// Every handler has to save through state.apply, which is proved to lose no points.
+claim never uses Storage except [Storage.get, state.apply]
+
+// The save is never erased, and is only written once a change has been applied to it.
+claim before Storage.set(_, key, _) { key != state.save_key }
+claim before Storage.set_if_unchanged(_, _, _, _) { Save.apply returned _ }
 
 view Page() {
   live is_open = state.round.stage == :open

@@ -4,14 +4,17 @@ import ./rules/faults { find_fault }
 import ./rules/game { Game, Seed, max_seed }
 import ./rules/hand { hand_size }
 import ./rules/round { Move }
-import ./rules/save { Save, read_save }
+import ./rules/save { Change, Save, keeps_points, read_save }
 import ./rules/solver { solve }
 import ./rules/tiles { Tile }
+
+pub const save_key = "save"
 
 var first_seed = random_seed()
 
 // The area `:unsent` is the one that outlasts a browser's crash.
-live slot = storage.slot("save", Save(Game.solo(@first_seed)), from_text: read_save, area: :unsent)
+live slot =
+  storage.slot(save_key, Save(Game.solo(@first_seed)), from_text: read_save, area: :unsent)
 
 pub live vault = @slot.value.vault
 pub live game = @slot.value.game
@@ -30,12 +33,21 @@ pub live faults = @round.requirements.filter_map(requirement => find_fault(requi
 
 pub fn random_seed() -> Seed { Random.below(max_seed + 1) }
 
-pub fn play(move: Move) {
-  seen = @game
+// This is the page's only way to save, which the claims in app.stet see to.
+fn apply(change: Change) {
+  claim Save.apply called
 
-  // A move is dropped if another tab has changed the game since this one drew it.
-  @slot.change(save => if save.game == seen { save.play(move) })
+  @slot.change(save => {
+    was = copy save  // A proof can't name the slot's own value, so it compares copies.
+    save.apply(change)
+    now = copy save
+
+    // Save's own claim is about its methods, and wouldn't stop this from replacing the whole value.
+    prove keeps_points(was, now)
+  })
 }
+
+pub fn play(move: Move) { apply(:play(move, @game)) }
 
 // Sends a tile from the rack to the end of the password, or back again.
 pub fn toggle(tile: Tile) {
@@ -47,6 +59,6 @@ pub fn clear_row() {
   for tile in copy @row { toggle(tile) }
 }
 
-pub fn deal_next() { @slot.change(save => save.deal_next()) }
+pub fn deal_next() { apply(:deal_next) }
 
-pub fn start(new_game: Game) { @slot.change(save => save.start(new_game)) }
+pub fn start(new_game: Game) { apply(:start(new_game)) }

@@ -7,19 +7,24 @@ import ./round { Move, Points }
 
 pub data Account { total: Points = 0, best_pot: Points = 0 }
 
+// All that the page can do to a save. `seen` is the game that was on show when the player moved.
+pub type Change = play(move: Move, seen: Game) | deal_next | start(Game)
+
 pub type Save { pub readonly game: Game, pub readonly vault: Map<Text, Account> = Map() }
-  // Banked points can never be lost.
-  claim every method {
-    every name: Text { @banked(name) >= old @banked(name) }
-  }
+  claim every method { keeps_points(old self, self) }
 
 pub Save is Json
+
+// Banked points can never be lost.
+pub spec fn keeps_points(was: Save, now: Save) -> Bool {
+  every name: Text { now.banked(name) >= was.banked(name) }
+}
 
 pub fn Save.new(take game: Game) -> Save { Save { game } }
 
 pub fn Save.banked(self, name: Str) -> Points { @vault.get(name)?.total else 0 }
 
-pub fn Save.play(edit self, move: Move) {
+fn Save.play(edit self, move: Move) {
   spec round = old @game.round
   spec has_earned =
     move is :bank and round.stage == :open and are_met(round.requirements, round.hand.row())
@@ -39,9 +44,23 @@ pub fn Save.play(edit self, move: Move) {
   }
 }
 
-pub fn Save.deal_next(edit self) { @game.deal_next() }
+fn Save.deal_next(edit self) { @game.deal_next() }
 
-pub fn Save.start(edit self, take game: Game) { @game = game }
+fn Save.start(edit self, take game: Game) { @game = game }
+
+pub fn Save.apply(edit self, change: Change) {
+  // A move is dropped if another tab has changed the game since this one drew it.
+  claim if change is :play(_, seen) and seen != old @game { identical(self, old self) }
+
+  // Only banking touches the vault.
+  claim if change is not :play(:bank, _) { identical(@vault, old @vault) }
+
+  match change {
+    :play(move, seen) => if @game == seen { @play(move) }
+    :deal_next => @deal_next()
+    :start(game) => @start(game)
+  }
+}
 
 // Each of these reads one part of a save, whatever has happened to the parts beside it.
 data GameAlone is Json { game: Game }

@@ -20,6 +20,16 @@ test "the vault outlasts a lost round and a new game" {
   expect save.banked("Ada") == 10
 }
 
+test "a move counts only if it was made on the game as it stands" {
+  var save = Save(Game(1, ["Ada"]))
+  stale = copy save.game
+  for tile in stale.round.hand.tiles[..3] { save.apply(:play(:place(tile, :row(0)), save.game)) }
+  save.apply(:play(:bank, stale))
+  expect save.banked("Ada") == 0
+  save.apply(:play(:bank, save.game))
+  expect save.banked("Ada") == 10
+}
+
 test "a save reads back as it was written" {
   expect read_save(json.encode(after_banking())) == after_banking()
 }
