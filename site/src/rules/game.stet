@@ -43,7 +43,19 @@ pub fn Game.next_player(self) -> Str { @players[(@seat() + 1) % @players.size] }
 pub fn Game.is_last_turn(self) -> Bool { @turn() + 1 == @players.size * forms_per_game }
 pub fn Game.is_over(self) -> Bool { @is_last_turn() and @round.stage != :open }
 
-pub fn Game.play(edit self, move: Move) { @round.play(move) }
+pub fn Game.play(edit self, move: Move) {
+  claim is_played(old self, move, self)
+
+  @round.play(move)
+}
+
+// The move goes to the round, and nothing else about the game changes.
+pub spec fn is_played(was: Game, move: Move, now: Game) -> Bool {
+  now.round == was.round.after(move)
+    and now.seed == was.seed
+    and now.players == was.players
+    and now.earlier == was.earlier
+}
 
 pub fn Game.deal_next(edit self) {
   if @round.stage == :open or @is_last_turn() { return }

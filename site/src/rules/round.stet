@@ -33,6 +33,11 @@ pub fn Round.new(deal: Deal) -> Round {
 pub fn Round.is_passing(self) -> Bool { passes(@requirements, @hand.row()) }
 
 pub fn Round.winnings(self) -> Points {
+  claim result == match @stage {
+    :banked => @pot
+    :open | :given_up => 0
+  }
+
   if @stage == :banked { @pot } else { 0 }
 }
 
@@ -55,6 +60,9 @@ pub fn Round.play(edit self, move: Move) {
 
   // A round that's over stays as it ended.
   claim if not was_open { identical(self, old self) }
+
+  // A player can always give up, and no other move loses the pot.
+  claim if was_open { (@stage == :given_up) == (move is :give_up) }
 
   // Banking works exactly when the row meets every requirement.
   claim if was_open { (@stage == :banked) == (move is :bank and was_passing) }
@@ -84,4 +92,11 @@ pub fn Round.play(edit self, move: Move) {
     :bank => if @is_passing() { @stage = :banked }
     :give_up => @stage = :given_up
   }
+}
+
+// This lets a caller claim that it passed a move on, and so has all of play's claims.
+pub fn Round.after(self, move: Move) -> Round {
+  var round = copy self
+  round.play(move)
+  round
 }

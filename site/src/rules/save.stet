@@ -1,7 +1,7 @@
 // All that the page keeps: the game in progress, and the vault of every point ever banked. They
 // are one value so that a pot can't be saved as banked in one and not in the other.
 import json { Json }
-import ./game { Game }
+import ./game { Game, is_played }
 import ./requirements { are_met }
 import ./round { Move, Points }
 
@@ -29,11 +29,20 @@ fn Save.play(edit self, move: Move) {
   spec has_earned =
     move is :bank and round.stage == :open and are_met(round.requirements, round.hand.row())
 
-  // The pot goes to the player who earned it, once, and nobody else's points change.
+  // The pot goes to the player who earned it, and nobody else's points change.
   claim every name: Text {
     @banked(name) - old @banked(name)
       == if has_earned and name == old @game.player() { round.pot } else { 0 }
   }
+
+  // The round that paid is then closed, and stays closed, so it can't pay again.
+  claim if has_earned {
+    @game.round.stage == :banked and @game.round.pot == round.pot
+  }
+
+  claim if round.stage != :open { identical(self, old self) }
+
+  claim is_played(old @game, move, @game)
 
   was_open = @game.round.stage == :open
   @game.play(move)
@@ -50,16 +59,42 @@ fn Save.start(edit self, take game: Game) { @game = game }
 
 pub fn Save.apply(edit self, change: Change) {
   // A move is dropped if another tab has changed the game since this one drew it.
-  claim if change is :play(_, seen) and seen != old @game { identical(self, old self) }
+  claim if change is :play(move, seen) {
+    if seen == old @game { is_played(old @game, move, @game) } else { identical(self, old self) }
+  }
 
-  // Only banking touches the vault.
-  claim if change is not :play(:bank, _) { identical(@vault, old @vault) }
+  claim if change is :start(game) { @game == game }
+
+  // The vault gains what a move has just won, and nothing else.
+  claim every name: Text {
+    has_moved = change is :play(_, _) and name == old @game.player()
+    won = @game.round.winnings() - old @game.round.winnings()
+    @banked(name) - old @banked(name) == if has_moved { won } else { 0 }
+  }
 
   match change {
     :play(move, seen) => if @game == seen { @play(move) }
     :deal_next => @deal_next()
     :start(game) => @start(game)
   }
+}
+
+// Whatever moves are made in a round, and however many, it pays its pot once or pays nothing.
+pub fn a_round_pays_once(before: Save, moves: [Move]) -> Bool {
+  require before.game.round.stage == :open
+  claim result
+
+  player = before.game.player()
+  var save = copy before
+  for move in moves {
+    invariant save.game.player() == player
+    invariant save.banked(player) == before.banked(player) + save.game.round.winnings()
+
+    save.play(move)
+  }
+
+  round = save.game.round
+  save.banked(player) - before.banked(player) == if round.stage == :banked { round.pot } else { 0 }
 }
 
 // Each of these reads one part of a save, whatever has happened to the parts beside it.
