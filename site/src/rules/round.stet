@@ -26,7 +26,14 @@ pub type Round {
 
 pub Round is Json
 
+// How every round starts.
+pub spec fn Round.is_fresh(self) -> Bool {
+  @stage == :open and @pot == 10 and @requirements == [:measures(:length, :at_least(3))]
+}
+
 pub fn Round.new(deal: Deal) -> Round {
+  claim result.is_fresh() and result.hand == deal.hand
+
   Round { hand: deal.hand, requirements: [:measures(:length, :at_least(3))], deck: deal.deck }
 }
 

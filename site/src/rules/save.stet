@@ -1,7 +1,7 @@
 // All that the page keeps: the game in progress, and the vault of every point ever banked. They
 // are one value so that a pot can't be saved as banked in one and not in the other.
 import json { Json }
-import ./game { Game, is_played }
+import ./game { Game, is_passed_on, is_played }
 import ./requirements { are_met }
 import ./round { Move, Points }
 
@@ -63,6 +63,7 @@ pub fn Save.apply(edit self, change: Change) {
     if seen == old @game { is_played(old @game, move, @game) } else { identical(self, old self) }
   }
 
+  claim if change is :deal_next { is_passed_on(old @game, @game) }
   claim if change is :start(game) { @game == game }
 
   // The vault gains what a move has just won, and nothing else.

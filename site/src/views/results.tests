@@ -38,3 +38,14 @@ test "nobody wins a game in which nothing was banked" {
   play_rounds(tab, [false, false, false])
   expect tab.is_visible("The forms win this time.")
 }
+
+test "two of three friends can tie, and the game waits for the last of them" {
+  set_time_limit(120s)
+  tab = open_game(players: ["Ada", "Bo", "Cy"])
+  play_rounds(tab, [true, true, false, false, false, true, true, false])
+  tab.click("Pass to Cy")
+  expect tab.count(css(".results")) == 0
+  bank_opening_pot(tab)
+  expect tab.texts(css(".results h2")) == ["Ada and Cy tie!"]
+  expect tab.texts(css(".scores li")) == ["Ada 20", "Bo 10", "Cy 20"]
+}
