@@ -28,18 +28,48 @@ pub type Hand {
 
 pub Hand is Json
 
-pub fn Hand.new(take tiles: Tiles, take spares: List<Tile>) -> Hand { Hand { tiles, spares } }
+pub fn Hand.new(take tiles: Tiles, take spares: List<Tile>) -> Hand {
+  claim result.row().is_empty() and result.rack() == tiles
+
+  Hand { tiles, spares }
+}
 
 pub fn Hand.row(self) -> [Tile] {
   claim is_arrangement(result, @tiles)
+  claim result + @rack() == @tiles
 
   @tiles[..@used]
 }
 
 pub fn Hand.rack(self) -> [Tile] { @tiles[@used..] }
 
-// An index past the end of the row or the rack puts the tile last there.
+// The tile goes just where it was put, and the others keep their order, in the row and on the rack.
+// As a hand starts with an empty row, this settles which row is checked.
+pub spec fn is_placed(was: Hand, tile: Tile, spot: Spot, now: Hand) -> Bool {
+  if not was.tiles.has(tile) { return now == was }
+  row = without(was.row(), tile)
+  rack = if was.row().has(tile) { was.rack() } else { without(was.rack(), tile) }
+  is_in_place = match spot {
+    :row(index) => now.row() == inserted(row, index, tile) and now.rack() == rack
+    :rack(index) => now.row() == row and now.rack() == inserted(rack, index, tile)
+  }
+
+  is_in_place and now.exchanges_left == was.exchanges_left and now.spares == was.spares
+}
+
+spec fn without(tiles: [Tile], tile: Tile) -> [Tile] {
+  at = tiles.find(tile) else return tiles
+  tiles[..at] + tiles[at + 1..]
+}
+
+// An index past the end puts the tile last.
+spec fn inserted(tiles: [Tile], index: Size, tile: Tile) -> [Tile] {
+  if index >= tiles.size { tiles + [tile] } else { tiles[..index] + [tile] + tiles[index..] }
+}
+
 pub fn Hand.place(edit self, tile: Tile, spot: Spot) {
+  claim is_placed(old self, tile, spot, self)
+
   from = @tiles.find(tile) else return
   others_used = if from < @used { @used - 1 } else { @used }
   to = match spot {

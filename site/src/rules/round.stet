@@ -2,7 +2,7 @@
 import json { Json }
 import ./dealer { Deal }
 import ./faults { find_fault, passes }
-import ./hand { Hand, Spot }
+import ./hand { Hand, Spot, is_placed }
 import ./requirements { Requirement, are_met, multiplier }
 import ./tiles { Suit, Tile }
 
@@ -81,6 +81,15 @@ pub fn Round.play(edit self, move: Move) {
       and @pot >= old @pot * 2
   } else {
     @requirements == old @requirements and @pot == old @pot
+  }
+
+  // The row is the one that the player made, since no other move touches the hand.
+  claim if was_open {
+    match move {
+      :place(tile, spot) => is_placed(old @hand, tile, spot, @hand)
+      :exchange(_, _) => true
+      :draw | :bank | :give_up => @hand == old @hand
+    }
   }
 
   // No move gives back an exchange, or changes the seven tiles without spending one.
