@@ -18,10 +18,16 @@ const kept_per_shape = 2
 pub data Deal { hand: Hand, deck: List<Requirement> }
 
 pub fn deal(seed: Int, turn: Int) -> Deal {
+  claim result.hand.is_fresh()
+
   var rng = random.stream(seed, turn)
   var tiles = List<Tile>(), spares = List<Tile>(), strangers = List<Tile>()
   long_suit = pick(edit rng, Suit.all)
-  for suit in Suit.all {
+  for done, suit in Suit.all {
+    invariant every stocked in Suit.all[..done] {
+      spares.count(spare => spare.suit() == stocked) >= max_exchanges
+    }
+
     pile = shuffled_pile(edit rng, suit)
     dealt = if suit == long_suit { least_of_each_suit + 1 } else { least_of_each_suit }
     tiles.extend(pile[..dealt])
@@ -36,6 +42,8 @@ pub fn deal(seed: Int, turn: Int) -> Deal {
 
 // Each face comes once, so a hand never has two goats or two sevens.
 fn shuffled_pile(edit rng: Rng, suit: Suit) -> List<Tile> {
+  claim every tile in result { tile.suit() == suit }
+
   var pile = suit.faces().map(face => Tile { color: pick(edit rng, Color.all), face })
   rng.shuffle(edit pile)
   pile

@@ -25,6 +25,9 @@ pub type Hand {
     @exchanges_left == old @exchanges_left - 1
       or (@exchanges_left == old @exchanges_left and is_permutation(@tiles, old @tiles))
   }
+  claim every method {
+    if (old self).is_stocked() { @is_stocked() }
+  }
 
 pub Hand is Json
 
@@ -84,8 +87,33 @@ pub fn Hand.place(edit self, tile: Tile, spot: Spot) {
   @used = if spot is :row(_) { others_used + 1 } else { others_used }
 }
 
-// Trades a tile for the top spare of a suit, which takes its place.
+spec fn Hand.pile(self, suit: Suit) -> [Tile] { @spares.filter(spare => spare.suit() == suit) }
+
+// Any pile can be chosen for every exchange that's left.
+spec fn Hand.is_stocked(self) -> Bool {
+  every suit: Suit { @pile(suit).size >= @exchanges_left }
+}
+
+// How every hand is dealt.
+pub spec fn Hand.is_fresh(self) -> Bool {
+  @row().is_empty() and @rack().size == 7 and @exchanges_left == 2 and @is_stocked()
+}
+
+// The top of the chosen pile takes the tile's place, for one exchange. If it can't, nothing is
+// spent.
+pub spec fn is_exchanged(was: Hand, tile: Tile, suit: Suit, now: Hand) -> Bool {
+  if was.exchanges_left == 0 { return now == was }
+  at = was.tiles.find(tile) else return now == was
+  drawn = was.pile(suit).first() else return now == was
+  now.tiles == was.tiles[..at] + [drawn] + was.tiles[at + 1..]
+    and now.row().size == was.row().size
+    and now.exchanges_left == was.exchanges_left - 1
+    and now.pile(suit) == was.pile(suit)[1..]
+    and every other: Suit { other == suit or now.pile(other) == was.pile(other) }
+}
+
 pub fn Hand.exchange(edit self, tile: Tile, suit: Suit) {
+  claim is_exchanged(old self, tile, suit, self)
   claim if old @exchanges_left == 0 { identical(self, old self) }
   claim every i in 0..hand_size { @tiles[i] == old @tiles[i] or (old @tiles).find(tile) == i }
 

@@ -37,3 +37,11 @@ test "an exchange takes the top spare of the chosen suit, and there's no third" 
   expect hand.tiles == row_of("blue 9, red 1, blue 4, green 7, yellow K, blue duck, green 2")
   expect hand.exchanges_left == 0
 }
+
+test "an exchange from an empty pile costs nothing" {
+  var hand = new_hand()
+  hand.exchange(tile("red A"), :animal)
+  before = copy hand
+  hand.exchange(tile("blue 4"), :animal)
+  expect hand == before and hand.exchanges_left == 1
+}

@@ -2,7 +2,7 @@
 import json { Json }
 import ./dealer { Deal }
 import ./faults { find_fault, passes }
-import ./hand { Hand, Spot, is_placed }
+import ./hand { Hand, Spot, is_exchanged, is_placed }
 import ./requirements { Requirement, are_met, multiplier }
 import ./tiles { Suit, Tile }
 
@@ -28,11 +28,15 @@ pub Round is Json
 
 // How every round starts.
 pub spec fn Round.is_fresh(self) -> Bool {
-  @stage == :open and @pot == 10 and @requirements == [:measures(:length, :at_least(3))]
+  @stage == :open
+    and @pot == 10
+    and @requirements == [:measures(:length, :at_least(3))]
+    and @hand.is_fresh()
 }
 
 pub fn Round.new(deal: Deal) -> Round {
-  claim result.is_fresh() and result.hand == deal.hand
+  claim result.hand == deal.hand
+  claim if deal.hand.is_fresh() { result.is_fresh() }
 
   Round { hand: deal.hand, requirements: [:measures(:length, :at_least(3))], deck: deal.deck }
 }
@@ -87,7 +91,7 @@ pub fn Round.play(edit self, move: Move) {
   claim if was_open {
     match move {
       :place(tile, spot) => is_placed(old @hand, tile, spot, @hand)
-      :exchange(_, _) => true
+      :exchange(tile, suit) => is_exchanged(old @hand, tile, suit, @hand)
       :draw | :bank | :give_up => @hand == old @hand
     }
   }
