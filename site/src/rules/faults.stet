@@ -17,13 +17,18 @@ spec fn is_truthful(fault: Fault, requirement: Requirement, row: [Tile]) -> Bool
     (:outnumbered(many, few), :outnumbers(one, other)) => {
       many == count_of(row, one) and few == count_of(row, other)
     }
-    (:missing, :placed(_, _) | :between(_, _) | :matching_ends) => true
+    (:missing, :placed(:middle, _)) => row.size % 2 == 0
+    (:missing, :placed(_, _) | :matching_ends) => row.is_empty()
+    (:missing, :between(_, _)) => true
     (:stray(at), :placed(place, kind)) =>
       position_of(place, row.size) == at and not is_at(row, at, kind)
     (:stray(at), :escorted(guest, escort)) => {
       is_at(row, at, guest) and not is_at(row, at - 1, escort) and not is_at(row, at + 1, escort)
     }
-    (:clash(left, right), _) => {
+    (
+      :clash(left, right),
+      :apart(_, _) | :ahead_of(_, _) | :sorted(_) | :mixed_colors | :matching_ends,
+    ) => {
       0 <= left < right < row.size
         and not is_met(requirement, [row[left], row[right]])
         and (if requirement is :apart(_, _) | :mixed_colors { right == left + 1 })
@@ -33,10 +38,46 @@ spec fn is_truthful(fault: Fault, requirement: Requirement, row: [Tile]) -> Bool
   }
 }
 
+// Whether the tile at a position has a part in breaking a requirement. No one tile is to blame for
+// a wrong amount, or for something that's missing.
+pub spec fn is_guilty(requirement: Requirement, row: [Tile], at: Int) -> Bool {
+  tile = row.get(at) else return false
+  match requirement {
+    :placed(:first, kind) => at == 0 and not tile.is_a(kind)
+    :placed(:middle, kind) => 2 * at + 1 == row.size and not tile.is_a(kind)
+    :placed(:last, kind) => at == row.size - 1 and not tile.is_a(kind)
+    :apart(one, other) => {
+      (tile.is_a(one) and touches(row, at, other)) or (tile.is_a(other) and touches(row, at, one))
+    }
+    :escorted(guest, escort) => tile.is_a(guest) and not touches(row, at, escort)
+    :ahead_of(leader, follower) => any i in 0..row.size {
+      (i > at and tile.is_a(follower) and row[i].is_a(leader))
+        or (i < at and tile.is_a(leader) and row[i].is_a(follower))
+    }
+    :sorted(suit) => any i in 0..row.size {
+      is_misordered =
+        (i > at and row[i].rank() < tile.rank()) or (i < at and row[i].rank() > tile.rank())
+      tile.suit() == suit and row[i].suit() == suit and is_misordered
+    }
+    :mixed_colors => touches(row, at, :colored(tile.color))
+    :matching_ends => (at == 0 or at == row.size - 1) and row[0].color != row[row.size - 1].color
+    :measures(_, _) | :between(_, _) | :outnumbers(_, _) => false
+  }
+}
+
+spec fn touches(row: [Tile], at: Size, kind: Kind) -> Bool {
+  is_at(row, at - 1, kind) or is_at(row, at + 1, kind)
+}
+
 pub fn find_fault(requirement: Requirement, row: [Tile]) -> Fault? {
   claim (result is none) == is_met(requirement, row)
 
   claim if result is some(fault) { is_truthful(fault, requirement, row) }
+  claim if result is some(fault) {
+    every at in 0..row.size {
+      if fault.blames(at) { is_guilty(requirement, row, at) }
+    }
+  }
 
   match requirement {
     :measures(measure, target) => {
@@ -74,7 +115,18 @@ pub fn passes(requirements: [Requirement], row: [Tile]) -> Bool {
   requirements.all(requirement => find_fault(requirement, row) is none)
 }
 
+pub spec fn Fault.named(self) -> [Int] {
+  match self {
+    :stray(at) => [at]
+    :clash(left, right) => [left, right]
+    :measured(_) | :outnumbered(_, _) | :missing => []
+  }
+}
+
 pub fn Fault.blames(self, position: Int) -> Bool {
+  // The tiles that are marked are just those that the complaint names.
+  claim result == @named().has(position)
+
   match self {
     :stray(at) => position == at
     :clash(left, right) => position == left or position == right

@@ -1,4 +1,4 @@
-import test_tabs { css }
+import test_tabs { BrowserTab, css }
 import ../playing { open_game, piece, tap_tiles, tiles_in }
 
 with test_tabs
@@ -34,4 +34,25 @@ test "the row is still there after a reload" {
   tap_tiles(tab, "yellow K, blue 4")
   tab.reload()
   expect tiles_in(tab, ".password") == "yellow K, blue 4"
+}
+
+test "just the tiles at fault are marked, for every requirement that fails" {
+  tab = open_game()
+  tap_tiles(tab, "red goat, red A, yellow K")
+  tab.click("One more")
+  tap_tiles(tab, "yellow K, blue duck")
+  tab.click("One more")
+  expect marked(tab) == "blue duck"
+  tap_tiles(tab, "red goat, blue 4, red goat, green 7")
+  expect tiles_in(tab, ".password") == "red A, blue duck, blue 4, red goat, green 7"
+  expect marked(tab) == "blue 4, red goat, green 7"
+  tap_tiles(tab, "blue 4, yellow K")
+  expect marked(tab) == ""
+}
+
+fn marked(tab: BrowserTab) -> Text {
+  labels = "{tiles_in(tab, ".password")}, {tiles_in(tab, ".rack")}"
+  labels.split_text(", ")
+    .filter(label => tab.count(css(".blamed[aria-label='{label}']")) == 1)
+    .join(", ")
 }
