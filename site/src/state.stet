@@ -1,12 +1,11 @@
 // The page's state, which is one saved value that every tab shares.
 import storage
-import ./rules/faults { find_fault }
 import ./rules/game { Game, Seed, max_seed }
 import ./rules/hand { hand_size }
 import ./rules/round { Move }
 import ./rules/save { Change, Save, keeps_points, read_save }
-import ./rules/solver { solve }
 import ./rules/tiles { Tile }
+import ./rules/verdict { judge }
 
 pub const save_key = "save"
 
@@ -20,16 +19,8 @@ pub live vault = @slot.value.vault
 pub live game = @slot.value.game
 pub live round = @game.round
 
-// The hand is only searched once the player has given up on it.
-pub live search = if @round.stage == :given_up {
-  some(solve(@round.hand.tiles, @round.requirements))
-} else {
-  none
-}
-
-// The row that's on show: the player's own, or the one that would have worked.
-pub live row: List<Tile> = @search?.solution else @round.hand.row()
-pub live faults = @round.requirements.filter_map(requirement => find_fault(requirement, @row))
+pub live verdict = judge(@round)
+pub live row = @verdict.row
 
 pub fn random_seed() -> Seed { Random.below(max_seed + 1) }
 

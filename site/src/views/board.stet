@@ -47,13 +47,11 @@ pub view Board() {
 }
 
 view TileButton(tile: Tile) {
-  live is_blamed = state.row.find(tile) is some(at) and state.faults.any(fault => fault.blames(at))
-
   // Tiles slide along the rack, so quick taps in one place are meant for one tile after another.
   <button
     id="tile-{tile.face.label()}"
     class="plain piece"
-    class.blamed={@is_blamed}
+    class.blamed={state.verdict.blamed.has(tile)}
     aria-label={tile.label()}
     data-allow-double-press=""
     on.click={

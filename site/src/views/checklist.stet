@@ -9,7 +9,7 @@ import ../words/demands { demand, small_print }
 
 pub view Checklist() {
   live requirements = state.round.requirements
-  live met = @requirements.size - state.faults.size
+  live met = @requirements.size - state.verdict.failures
   live to_come = max_requirements - @requirements.size
 
   <section class="checklist" aria-label="Requirements">

@@ -33,7 +33,8 @@ fn reaction() -> (Mood, Text) {
   match state.round.stage {
     :banked => (:beaten, "Welcome aboard. Your password expires in four seconds.")
     :given_up => (:gloating, "Forgot your password? You never even had one.")
-    :open if state.faults.is_empty() => (if count < 4 { :friendly } else { :worried }, goad(count))
+    :open if state.verdict.failures == 0 =>
+      (if count < 4 { :friendly } else { :worried }, goad(count))
     :open if count == 1 =>
       (:friendly, "Welcome! Just put any three tiles in the box. This won't take a minute.")
     :open => (:smug, taunt(count))

@@ -6,7 +6,7 @@ import ./tile_row { TileRow }
 
 pub view Outcome() {
   <div class="outcome" tabindex="-1" autofocus>
-    if state.search is some(search) { <GivenUp search={search}/> } else { <Banked/> }
+    if state.verdict.search is some(search) { <GivenUp search={search}/> } else { <Banked/> }
     if not state.game.is_over() {
       <button class="chunky pink" on.click={state.deal_next()}>
         if state.game.players.size == 1 {
