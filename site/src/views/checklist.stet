@@ -1,6 +1,5 @@
 // The list of requirements, each with its verdict on the row as it stands.
 import icons { Icon }
-import ../rules/faults { find_fault }
 import ../rules/requirements { Requirement, multiplier }
 import ../rules/round { max_requirements, opening_pot }
 import ../state
@@ -29,17 +28,17 @@ pub view Checklist() {
 }
 
 view Item(number: Int, requirement: Requirement) {
-  live fault = find_fault(requirement, state.row)
+  live objection = complaint(requirement, state.row)
 
-  <li class.failed={@fault is not none}>
-    <span class="mark" role="img" aria-label={if @fault is none { "Met" } else { "Not met" }}>
-      <Icon name={if @fault is none { icons.check } else { icons.x }}/>
+  <li class.failed={@objection is not none}>
+    <span class="mark" role="img" aria-label={if @objection is none { "Met" } else { "Not met" }}>
+      <Icon name={if @objection is none { icons.check } else { icons.x }}/>
     </span>
     <div>
       <p class="demand">{demand(requirement)}</p>
       <p class="notes">
-        if @fault is some(fault) {
-          <strong class="complaint">{complaint(requirement, fault, state.row)}</strong>
+        if @objection is some(sentence) {
+          <strong class="complaint">{sentence}</strong>
           " "
         }
         <span class="small-print">{small_print(requirement)}</span>

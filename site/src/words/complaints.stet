@@ -1,11 +1,23 @@
 // Names what's wrong with a row.
-import ../rules/faults { Fault }
-import ../rules/requirements { Measure, Requirement }
+import ../rules/faults { Fault, find_fault }
+import ../rules/requirements { Measure, Requirement, is_met }
 import ../rules/tiles { Tile }
 import ./nouns { a_noun, counted, noun, nouns }
 
+pub fn complaint(requirement: Requirement, row: [Tile]) -> Text? {
+  // Each failure gets a sentence, which names every tile that's blamed for it.
+  claim (result is none) == is_met(requirement, row)
+  claim if result is some(sentence) and find_fault(requirement, row) is some(fault) {
+    not sentence.is_empty() and every at in fault.named() { sentence.contains(row[at].label()) }
+  }
+
+  claim never panics
+
+  describe(requirement, try find_fault(requirement, row), row)
+}
+
 // `fault` has to be the one that find_fault gave for this requirement and this row.
-pub fn complaint(requirement: Requirement, fault: Fault, row: [Tile]) -> Text {
+fn describe(requirement: Requirement, fault: Fault, row: [Tile]) -> Text {
   match (requirement, fault) {
     (:measures(measure, _), :measured(amount)) => wrong_amount(measure, amount)
     (:outnumbers(one, other), :outnumbered(many, few)) => {

@@ -1,4 +1,3 @@
-import ../rules/faults { find_fault }
 import ../rules/samples { row_of }
 import ./demands { demand }
 
@@ -6,9 +5,8 @@ const usual_row = "red goat, blue 4, blue K, green duck, red 3, yellow A"
 
 // Gives the demand and then the complaint, as a player reads them.
 fn told(requirement: Requirement, labels: Str = usual_row) -> Text {
-  row = row_of(labels)
-  fault = find_fault(requirement, row) else panic("the row meets the requirement")
-  "{demand(requirement)} {complaint(requirement, fault, row)}"
+  sentence = complaint(requirement, row_of(labels)) else panic("the row meets the requirement")
+  "{demand(requirement)} {sentence}"
 }
 
 test "a wrong amount is named" {
@@ -61,6 +59,6 @@ test "something that's missing is named" {
 }
 
 test "every fault has a complaint" (requirement: Requirement, tiles: List<Tile>) {
-  fault = find_fault(requirement, tiles) else return
-  expect complaint(requirement, fault, tiles).ends_with(".")
+  if find_fault(requirement, tiles) is none { return }
+  expect complaint(requirement, tiles) is some(sentence) and sentence.ends_with(".")
 }
