@@ -20,6 +20,9 @@ pub data Deal { hand: Hand, deck: List<Requirement> }
 pub fn deal(seed: Int, turn: Int) -> Deal {
   claim result.hand.is_fresh()
 
+  // The deck never contradicts itself, or the opening requirement of three tiles.
+  claim any row: List<Tile> { row.size >= 3 and are_met(result.deck, row) }
+
   var rng = random.stream(seed, turn)
   var tiles = List<Tile>(), spares = List<Tile>(), strangers = List<Tile>()
   long_suit = pick(edit rng, Suit.all)

@@ -90,3 +90,5 @@ pub table multiplier(requirement: Requirement) -> Int {
   :matching_ends                             => 3
   else                                       => 2
 }
+
+claim every requirement: Requirement { multiplier(requirement) is 2 | 3 }

@@ -3,7 +3,7 @@ import json { Json }
 import ./dealer { Deal }
 import ./faults { find_fault, passes }
 import ./hand { Hand, Spot, is_exchanged, is_placed }
-import ./requirements { Requirement, are_met, multiplier }
+import ./requirements { Requirement, are_met, is_met, multiplier }
 import ./tiles { Suit, Tile }
 
 pub const opening_pot = 10
@@ -23,6 +23,7 @@ pub type Round {
   pub readonly pot: Points = opening_pot,
   pub readonly stage: Stage = :open,
 }
+  claim every method { @deck == old @deck }
 
 pub Round is Json
 
@@ -52,8 +53,25 @@ pub fn Round.winnings(self) -> Points {
   if @stage == :banked { @pot } else { 0 }
 }
 
+// A form has at most ten requirements and none twice, and its first two draws are doubles.
+spec fn Round.may_draw(self, requirement: Requirement) -> Bool {
+  @deck.has(requirement)
+    and not @requirements.has(requirement)
+    and @requirements.size < 10
+    and (@requirements.size >= 3 or multiplier(requirement) == 2)
+}
+
 // The form reads the password, and looks through its deck for something that it lacks.
 pub fn Round.next_requirement(self) -> Requirement? {
+  claim if result is some(drawn) { @may_draw(drawn) }
+
+  // It draws whenever it may, and draws one that the row breaks if it may draw any such.
+  claim every choice in @deck {
+    if @may_draw(choice) {
+      result is some(drawn) and (is_met(choice, @hand.row()) or not is_met(drawn, @hand.row()))
+    }
+  }
+
   if @requirements.size >= max_requirements { return none }
   is_gentle = @requirements.size < gentle_requirements
   choices = @deck.filter(choice => {
