@@ -7,6 +7,19 @@ pub type NameProblem = nobody | repeated(name: Text)
 // Blank fields are skipped. A name in `known` keeps its old spelling, so that "ada" finds the
 // points that "Ada" banked.
 pub fn read_players(fields: [Text], known: [Text]) -> Players {
+  // No two players share an account, and nobody who has one is given a second.
+  claim if succeeds {
+    every i in 0..result.size {
+      every j in 0..i { not is_same(result[j], result[i]) }
+    }
+  }
+
+  claim if succeeds {
+    every player in result {
+      known.has(player) or every name in known { not is_same(name, player) }
+    }
+  }
+
   var players = List<Text>()
   for field in fields {
     typed = unicode.trim(field)
