@@ -13,3 +13,12 @@ test "the first requirement follows the row, tile by tile" {
   expect tab.count(css(".complaint")) == 0
   expect tab.texts(css(".tally")) == ["1 of 1 met"]
 }
+
+test "each requirement has its own tick or cross" {
+  tab = open_game()
+  tap_tiles(tab, "red A, red goat, blue 4")
+  tab.click("One more")
+  expect tab.texts(css(".failed .demand")) == ["No goat beside an even digit."]
+  expect tab.attribute(css(".checklist li:first-child .mark"), "aria-label") == "Not met"
+  expect tab.attribute(css(".checklist li:last-child .mark"), "aria-label") == "Met"
+}

@@ -41,6 +41,33 @@ test "a tab that hasn't heard of another's banking neither erases it nor banks i
   expect read_vault(tab) == "Ada 10 10"
 }
 
+test "a tab that hasn't heard of another's banking can deal again without erasing it" {
+  set_time_limit(120s)
+  buttons: List<Text> = each(["Next form"], ["Take the dare"], ["New game", "Deal"])
+  tab = open_game()
+  tab.visit("/?deal=12")
+  give_up(tab)
+  other = open_game(players: ["Bo"], browser: "other")
+  bank_opening_pot(other)
+  tab.store(:unsent, "save", other.stored(:unsent, "save"), is_heard: false)
+  for button in buttons { tab.click(button) }
+  tab.reload()
+  expect tab.is_visible("Give up")
+  expect read_vault(tab) == "Bo 10 10"
+}
+
+test "a name that means something to JSON or JavaScript keeps its points" {
+  set_time_limit(120s)
+  tab = open_game(players: ["__proto__", `"\`, "1000"])
+  for _ in 0..3 {
+    bank_opening_pot(tab)
+    tab.click(css(".outcome button"))
+  }
+
+  tab.reload()
+  expect read_vault(tab) == `__proto__ 10 10 "\ 10 10 1000 10 10`
+}
+
 test "points that are banked while storage is full are saved once there's room" {
   tab = open_game()
   tab.set_storage_full(true)
@@ -71,6 +98,13 @@ test "one damaged account takes neither the other accounts nor the game with it"
   tab.reload()
   expect read_vault(tab) == "Guest 10 20 Bo 10 10"
   expect (tab.stored(:unsent, "save.replaced") else "").contains(`"total":-1`)
+}
+
+test "a damaged game gives way to one that can be played, and the vault goes on" {
+  tab = open_damaged(`"exchanges_left":2`, `"exchanges_left":3`)
+  bank_opening_pot(tab)
+  tab.reload()
+  expect read_vault(tab) == "Guest 10 20"
 }
 
 test "a save that isn't JSON is set aside before a new one takes its place" {
