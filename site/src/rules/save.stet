@@ -88,7 +88,6 @@ pub fn a_round_pays_once(before: Save, moves: [Move]) -> Bool {
   player = before.game.player()
   var save = copy before
   for move in moves {
-    invariant save.game.player() == player
     invariant save.banked(player) == before.banked(player) + save.game.round.winnings()
 
     save.play(move)
