@@ -100,6 +100,7 @@ pub fn a_round_pays_once(before: Save, moves: [Move]) -> Bool {
 // Each of these reads one part of a save, whatever has happened to the parts beside it.
 data GameAlone is Json { game: Game }
 data VaultAlone is Json { vault: Map<Text, json.RawJson> }
+data VaultAsText is Json { vault: json.RawJson }
 data TotalAlone is Json { total: Points }
 data BestPotAlone is Json { best_pot: Points }
 
@@ -124,7 +125,8 @@ pub fn read_save(text: Str) -> Save? {
 
   if json.try_decode<Save>(text) is some(whole) { return whole }
   game = json.try_decode<GameAlone>(text)?.game
-  entries = json.try_decode<VaultAlone>(text)?.vault else return Save(try game)
+  found = json.try_decode<VaultAlone>(text)?.vault else without_repeats(text)
+  entries = found else return Save(try game)
   var vault = Map<Text, Account>()
   for name, entry in entries {
     invariant every done, saved in entries {
@@ -135,6 +137,20 @@ pub fn read_save(text: Str) -> Save? {
   }
 
   Save { game: game else Game.solo(1), vault }
+}
+
+// A Map can't be read if it has a name twice, so this keeps the richer of that name's entries.
+fn without_repeats(text: Str) -> Map<Text, json.RawJson>? {
+  saved = try json.try_decode<VaultAsText>(text)
+  if not saved.vault.text().starts_with(`{`) { return none }
+  var members = json.Parts.of(saved.vault.text()), entries = Map<Text, json.RawJson>()
+  while members.next_member() is some((name, value)) {
+    entry = json.try_decode<json.RawJson>(value) else continue
+    edit kept = entries.get_or_insert(name, entry)
+    if rescue_account(entry.text()).total > rescue_account(kept.text()).total { kept = entry }
+  }
+
+  entries
 }
 
 // A player whose total is damaged had banked at least their best pot.

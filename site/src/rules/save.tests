@@ -74,6 +74,11 @@ test "an account is rescued when both the game and its neighbor are damaged" {
   expect rescued?.vault.get("Ada") == Account { total: 50, best_pot: 40 }
 }
 
+test "a name that's saved more than once keeps its highest total" {
+  rescued = with_account(`{"total":5},"Bo":{"total":70},"Bo":{"total":-1}`)
+  expect rescued.banked("Bo") == 70 and rescued.banked("Ada") == 10
+}
+
 test "the game's scores outlast a vault that can't be read at all" {
   game = after_banking().game
   expect read_save(json.fill(`{"game": ?, "vault": 3}`, game)) == Save(game)

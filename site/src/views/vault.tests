@@ -100,6 +100,11 @@ test "one damaged account takes neither the other accounts nor the game with it"
   expect (tab.stored(:unsent, "save.replaced") else "").contains(`"total":-1`)
 }
 
+test "a name that's saved twice doesn't empty the vault" {
+  tab = open_damaged(`"vault":{`, `"vault":{"Bo":{"total":70},"Bo":{"total":5},`)
+  expect read_vault(tab) == "Bo 0 70 Guest 10 10"
+}
+
 test "a damaged game gives way to one that can be played, and the vault goes on" {
   tab = open_damaged(`"exchanges_left":2`, `"exchanges_left":3`)
   bank_opening_pot(tab)
