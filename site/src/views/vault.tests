@@ -105,6 +105,18 @@ test "a name that's saved twice doesn't empty the vault" {
   expect read_vault(tab) == "Bo 0 70 Guest 10 10"
 }
 
+test "points outlast damage that leaves their own account readable" {
+  set_time_limit(120s)
+  (sound, damaged) =
+    each((`"seed":`, `"seed"`), (`"vault":`, `"vaulx":`), (`"vault":`, `"vault":{},"vault":`))
+
+  expect read_vault(open_damaged(sound, damaged)) == "Guest 10 10"
+}
+
+test "a total that's been deleted becomes the biggest pot" {
+  expect read_vault(open_damaged(`"total":10,`, "")) == "Guest 10 10"
+}
+
 test "a damaged game gives way to one that can be played, and the vault goes on" {
   tab = open_damaged(`"exchanges_left":2`, `"exchanges_left":3`)
   bank_opening_pot(tab)
