@@ -104,9 +104,16 @@ data VaultAsText is Json { vault: json.RawJson }
 data TotalAlone is Json { total: Points }
 data BestPotAlone is Json { best_pot: Points }
 
+// A player has their saved total, or if there isn't one, their biggest pot.
 spec fn keeps_total(entry: Str, account: Account?) -> Bool {
-  every saved: TotalAlone {
-    if json.means(entry, saved) { account?.total == saved.total }
+  if any saved: TotalAlone { json.means(entry, saved) } {
+    every saved: TotalAlone {
+      if json.means(entry, saved) { account?.total == saved.total }
+    }
+  } else {
+    every saved: BestPotAlone {
+      if json.means(entry, saved) { account?.total == saved.best_pot }
+    }
   }
 }
 
@@ -117,7 +124,7 @@ pub fn read_save(text: Str) -> Save? {
   }
 
   // Damage to the game, or to another account, never costs a player a point.
-  claim if json.try_decode<Save>(text) returns none
+  claim if read_intact(text) returns none
       and json.try_decode<VaultAlone>(text) returns some(found) {
     result is some(save)
       and every name, entry in found.vault { keeps_total(entry.text(), save.vault.get(name)) }
@@ -137,6 +144,12 @@ pub fn read_save(text: Str) -> Save? {
   }
 
   Save { game: game else Game.solo(1), vault }
+}
+
+// Text that decodes may still be damaged, since a missing vault or total is read as an empty one.
+fn read_intact(text: Str) -> Save? {
+  save = try json.try_decode<Save>(text)
+  if json.encode(save) == text { save } else { none }
 }
 
 // A Map can't be read if it has a name twice, so this keeps the richer of that name's entries.

@@ -1,3 +1,6 @@
+import ./dealer { Deal }
+import ./round { Round }
+
 fn after_banking() -> Save {
   var save = Save(Game(1, ["Ada", "Bo"]))
   for tile in copy save.game.round.hand.tiles[..3] { save.play(:place(tile, :row(0))) }
@@ -86,4 +89,49 @@ test "the game's scores outlast a vault that can't be read at all" {
 
 test "text that has neither a game nor a vault isn't a save" {
   expect read_save(each("", "[]", `{}`, `{"game":3,"vault":3}`)) is none
+}
+
+// The names have each character that could be mistaken for a part of the save.
+const accounts: List<(Text, Account)> = [
+  ("Ada", Account { total: 130, best_pot: 80 }),
+  (`"Bo":{\`, Account { total: 7690, best_pot: 7680 }),
+  ("},É 🐐", Account { total: 30, best_pot: 20 }),
+]
+
+type Slip = delete | insert(Text) | replace(Text) | cut_off
+
+fn damage(text: Str, at: Size, slip: Slip) -> Text {
+  (head, tail) = (text.bytes[..at], text.bytes[at + 1..])
+  bytes: List<u8> = match slip {
+    :delete => concat([head, tail])
+    :insert(extra) => concat([head, extra.bytes, text.bytes[at..]])
+    :replace(other) => concat([head, other.bytes, tail])
+    :cut_off => concat([head])
+  }
+
+  bytes.utf8_lossy()
+}
+
+test "wherever a save is damaged, each account that's still there is kept, and none is made up" {
+  set_time_limit(120s)
+  mark = each(`"`, `{`, `}`, `[`, ":", ",", `\`, " ", "0", "x")
+  slips: List<Slip> = [:delete, :insert(mark), :replace(mark), :cut_off]
+  round = Round(Deal { hand: Game.solo(1).round.hand, deck: [] })
+  game = json.decode<Game>(json.fill(`{"seed": 1, "players": ["Ada"], "round": ?}`, round))
+  text = json.encode(Save { game, vault: Map.of(accounts, it => it) })
+  for at in 0..text.size {
+    for slip in slips {
+      damaged = damage(text, at, slip)
+      vault = read_save(damaged)?.vault else Map()
+      expect vault.size <= accounts.size
+      for (name, account) in accounts {
+        // A backslash would make the opening quote a part of the name.
+        entry = json.quote(name)
+          + ":"
+          + json.fill(`{"total":?,"best_pot":?}`, account.total, account.best_pot)
+        is_there = damaged.contains(entry) and not damaged.contains(`\` + entry)
+        if is_there { expect vault.get(name) == account }
+      }
+    }
+  }
 }
