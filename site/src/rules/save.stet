@@ -100,7 +100,6 @@ pub fn a_round_pays_once(before: Save, moves: [Move]) -> Bool {
 // Each of these reads one part of a save, whatever has happened to the parts beside it.
 data GameAlone is Json { game: Game }
 data VaultAlone is Json { vault: Map<Text, json.RawJson> }
-data VaultAsText is Json { vault: json.RawJson }
 data TotalAlone is Json { total: Points }
 data BestPotAlone is Json { best_pot: Points }
 
@@ -120,19 +119,21 @@ spec fn keeps_total(entry: Str, account: Account?) -> Bool {
 // A damaged save keeps every part that can still be read. A damaged game gives way to a fresh one.
 pub fn read_save(text: Str) -> Save? {
   claim every written: Save {
-    if json.means(text, written) { result == written }
+    if json.encode(written) returns encoded and encoded == text { result == written }
   }
 
   // Damage to the game, or to another account, never costs a player a point.
-  claim if read_intact(text) returns none
-      and json.try_decode<VaultAlone>(text) returns some(found) {
+  claim if json.try_decode<VaultAlone>(text) returns some(found) {
     result is some(save)
-      and every name, entry in found.vault { keeps_total(entry.text(), save.vault.get(name)) }
+      and if json.encode(save) returns encoded and encoded != text {
+        every name, entry in found.vault { keeps_total(entry.text(), save.vault.get(name)) }
+      }
   }
 
-  if json.try_decode<Save>(text) is some(whole) { return whole }
+  proof maps_go_by_entries()
+  if read_intact(text) is some(whole) { return whole }
   game = json.try_decode<GameAlone>(text)?.game
-  found = json.try_decode<VaultAlone>(text)?.vault else without_repeats(text)
+  found = json.try_decode<VaultAlone>(text)?.vault else find_entries(text)
   entries = found else return Save(try game)
   var vault = Map<Text, Account>()
   for name, entry in entries {
@@ -152,18 +153,34 @@ fn read_intact(text: Str) -> Save? {
   if json.encode(save) == text { save } else { none }
 }
 
-// A Map can't be read if it has a name twice, so this keeps the richer of that name's entries.
-fn without_repeats(text: Str) -> Map<Text, json.RawJson>? {
-  saved = try json.try_decode<VaultAsText>(text)
-  if not saved.vault.text().starts_with(`{`) { return none }
-  var members = json.Parts.of(saved.vault.text()), entries = Map<Text, json.RawJson>()
-  while members.next_member() is some((name, value)) {
-    entry = json.try_decode<json.RawJson>(value) else continue
-    edit kept = entries.get_or_insert(name, entry)
-    if rescue_account(entry.text()).total > rescue_account(kept.text()).total { kept = entry }
+// Looks through text that needn't be JSON for pieces like `"Ada":{"total":10,"best_pot":10}`, and
+// gives none if there aren't any. A name that comes twice keeps the richer of its entries.
+fn find_entries(text: Str) -> Map<Text, json.RawJson>? {
+  var entries = Map<Text, json.RawJson>(), last_open: Size? = none
+  for at, byte in text.bytes {
+    if byte == '{' { last_open = at }
+    if byte != '}' { continue }
+    open = last_open.take() else continue
+    name = name_at_end(text[..open]) else continue
+    entry = json.try_decode<json.RawJson>(text[open..at + 1]) else continue
+    kept = entries.get(name).map(other => rescue_account(other.text()).total) else 0
+    if rescue_account(entry.text()).total > kept { entries[name] = entry }
   }
 
-  entries
+  if entries.is_empty() { none } else { entries }
+}
+
+// Reads the name from text that ends like `"Ada":`. A quote inside a name follows a backslash.
+fn name_at_end(text: Str) -> Text? {
+  quoted = (try text.trim().strip_suffix(":")).trim()
+  inside = try quoted.strip_suffix(`"`)
+  for start in reverse 0..inside.size {
+    if inside[start] == '"' and (start == 0 or inside[start - 1] != '\\') {
+      return json.try_decode<Text>(quoted[start..])
+    }
+  }
+
+  none
 }
 
 // A player whose total is damaged had banked at least their best pot.

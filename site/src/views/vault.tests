@@ -124,9 +124,10 @@ test "a damaged game gives way to one that can be played, and the vault goes on"
   expect read_vault(tab) == "Guest 10 20"
 }
 
-test "a save that isn't JSON is set aside before a new one takes its place" {
-  tab = open_damaged(`"seed":`, `"seed"`)
+test "a save that isn't JSON is set aside, whether or not an account was found in it" {
+  (sound, broken, key) = each((`"seed":`, `"seed"`, "save.replaced"), ("}}}", "", "save.unread"))
+  tab = open_damaged(sound, broken)
   damaged = tab.stored(:unsent, "save")
   bank_opening_pot(tab)
-  expect tab.stored(:unsent, "save.unread") == damaged
+  expect tab.stored(:unsent, key) == damaged
 }
