@@ -55,3 +55,8 @@ pub fn bank_opening_pot(tab: BrowserTab) {
   for _ in 0..3 { tab.click(css(".rack li:first-child .piece")) }
   tab.click("Bank it")
 }
+
+// Gives the tab another browser's save without telling it, as if it had been frozen meanwhile.
+pub fn fall_behind(tab: BrowserTab, other: BrowserTab) {
+  tab.store(:unsent, "save", other.stored(:unsent, "save"), is_heard: false)
+}

@@ -1,0 +1,51 @@
+// A tab that was frozen, or kept for the Back button, hasn't heard what the others have saved.
+import test_tabs { css }
+import ./playing { bank_opening_pot, fall_behind, give_up, open_game, tap_tiles, tiles_in }
+
+with test_tabs
+
+test "an old tab's Play again doesn't wipe the scores of a game that has begun since" {
+  tab = open_game()
+  for _ in 0..2 {
+    give_up(tab)
+    tab.click("Next form")
+  }
+
+  give_up(tab)
+  other = open_game(players: ["Bo", "Cy"], browser: "other")
+  bank_opening_pot(other)
+  fall_behind(tab, other)
+  tab.click("Play again")
+  expect tab.texts(css(".scores li")) == ["Bo 10", "Cy 0"]
+}
+
+test "an old tab's New game doesn't give a known player a second account" {
+  tab = open_game()
+  other = open_game(players: ["Bo"], browser: "other")
+  bank_opening_pot(other)
+  fall_behind(tab, other)
+  tab.click("New game")
+  tab.type("Player 1", "bo")
+  tab.click("Deal")
+  if tab.is_visible("Deal") { tab.click("Deal") }
+  expect tab.texts(css(".scores li")) == ["Bo 0"]
+}
+
+test "an old tab's Clear doesn't put tiles into the password" {
+  tab = open_game()
+  tap_tiles(tab, "red goat, blue 4, green 7")
+  other = open_game(browser: "other")
+  tap_tiles(other, "red A")
+  fall_behind(tab, other)
+  tab.click("Clear")
+  expect tiles_in(tab, ".password") == "red A"
+}
+
+test "an old tab doesn't announce an exchange that wasn't made" {
+  tab = open_game()
+  other = open_game(browser: "other")
+  tap_tiles(other, "red A")
+  fall_behind(tab, other)
+  for button in ["Exchange (2 left)", "Throw away red goat", "Draw a digit"] { tab.click(button) }
+  expect tab.is_visible("Exchange (2 left)") and not tab.has_text(css("body"), "You traded")
+}
