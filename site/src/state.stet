@@ -28,9 +28,10 @@ pub fn random_seed() -> Seed { Random.below(max_seed + 1) }
 fn apply(change: Change) {
   claim Save.apply called
 
+  seen = copy @slot.value
   @slot.change(save => {
     was = copy save  // A proof can't name the slot's own value, so it compares copies.
-    save.apply(change)
+    save.apply(change, seen)
     now = copy save
 
     // Save's own claim is about its methods, and wouldn't stop this from replacing the whole value.
@@ -38,7 +39,7 @@ fn apply(change: Change) {
   })
 }
 
-pub fn play(move: Move) { apply(:play(move, @game)) }
+pub fn play(move: Move) { apply(:play(move)) }
 
 // Sends a tile from the rack to the end of the password, or back again.
 pub fn toggle(tile: Tile) {

@@ -1,6 +1,6 @@
 // A tab that was frozen, or kept for the Back button, hasn't heard what the others have saved.
 import test_tabs { css }
-import ./playing { bank_opening_pot, fall_behind, give_up, open_game, tap_tiles, tiles_in }
+import ./playing { bank_opening_pot, fall_behind, give_up, open_game, piece, tap_tiles, tiles_in }
 
 with test_tabs
 
@@ -48,4 +48,33 @@ test "an old tab doesn't announce an exchange that wasn't made" {
   fall_behind(tab, other)
   for button in ["Exchange (2 left)", "Throw away red goat", "Draw a digit"] { tab.click(button) }
   expect tab.is_visible("Exchange (2 left)") and not tab.has_text(css("body"), "You traded")
+}
+
+test "whatever is pressed in an old tab, the newer save is left as it is, and then shown" {
+  set_time_limit(120s)
+  ended: List<Text> = ["Give up", "Yes, give up"]
+  finished: List<Text> = ended + ["Next form"] + ended + ["Next form"] + ended
+  (earlier, presses): (List<Text>, List<Text>) = each(
+    ([], [piece("red A")]),
+    ([], ["Clear"]),
+    ([], ["Bank it"]),
+    ([], ["One more"]),
+    ([], ended),
+    ([], ["Exchange (2 left)", "Throw away red goat", "Draw a digit"]),
+    ([], ["New game", "Deal"]),
+    ([], ["Take the dare"]),
+    (ended, ["Next form"]),
+    (finished, ["Play again"]),
+  )
+
+  tab = open_game()
+  tab.visit("/?deal=12")
+  tap_tiles(tab, "red goat, blue 4, green 7")
+  for button in earlier { tab.click(button) }
+  other = open_game(players: ["Bo", "Cy"], browser: "other")
+  if earlier.is_empty() { tap_tiles(other, "yellow K") } else { bank_opening_pot(other) }
+  fall_behind(tab, other)
+  for button in presses { tab.click(button) }
+  expect tab.stored(:unsent, "save") == other.stored(:unsent, "save")
+  expect tab.texts(css(".scores li")) == other.texts(css(".scores li"))
 }

@@ -7,8 +7,8 @@ import ./round { Move, Points }
 
 pub data Account { total: Points = 0, best_pot: Points = 0 }
 
-// All that the page can do to a save. `seen` is the game that was on show when the player moved.
-pub type Change = play(move: Move, seen: Game) | deal_next | start(Game)
+// All that the page can do to a save.
+pub type Change = play(Move) | deal_next | start(Game)
 
 pub type Save { pub readonly game: Game, pub readonly vault: Map<Text, Account> = Map() }
   claim every method { keeps_points(old self, self) }
@@ -57,24 +57,28 @@ fn Save.deal_next(edit self) { @game.deal_next() }
 
 fn Save.start(edit self, take game: Game) { @game = game }
 
-pub fn Save.apply(edit self, change: Change) {
-  // A move is dropped if another tab has changed the game since this one drew it.
-  claim if change is :play(move, seen) {
-    if seen == old @game { is_played(old @game, move, @game) } else { identical(self, old self) }
-  }
+// `seen` is the save that was on show when the player asked for the change.
+pub fn Save.apply(edit self, change: Change, seen: Save) {
+  // Nothing is done to a save that another tab has changed since this one drew it.
+  claim if seen != old self { identical(self, old self) }
 
-  claim if change is :deal_next { is_passed_on(old @game, @game) }
-  claim if change is :start(game) { @game == game }
+  claim if seen == old self {
+    match change {
+      :play(move) => is_played(old @game, move, @game)
+      :deal_next => is_passed_on(old @game, @game)
+      :start(game) => @game == game
+    }
+  }
 
   // The vault gains what a move has just won, and nothing else.
   claim every name: Text {
-    has_moved = change is :play(_, _) and name == old @game.player()
+    has_moved = change is :play(_) and name == old @game.player()
     won = @game.round.winnings() - old @game.round.winnings()
     @banked(name) - old @banked(name) == if has_moved { won } else { 0 }
   }
 
   match change {
-    :play(move, seen) => if @game == seen { @play(move) }
+    :play(move) => if @game == seen.game { @play(move) }
     :deal_next => @deal_next()
     :start(game) => @start(game)
   }
