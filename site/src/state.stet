@@ -1,5 +1,6 @@
 // The page's state, which is one saved value that every tab shares.
 import storage
+import widgets/toasts
 import ./rules/game { Game, Seed, max_seed }
 import ./rules/hand { hand_size }
 import ./rules/round { Move }
@@ -24,33 +25,43 @@ pub live row = @verdict.row
 
 pub fn random_seed() -> Seed { Random.below(max_seed + 1) }
 
-// This is the page's only way to save, which the claims in app.stet see to.
-fn apply(change: Change) {
+// This is the page's only way to save, which the claims in app.stet see to. If the tab was out of
+// date, it catches up instead, and this and the functions below return false.
+fn apply(change: Change) -> ignorable Bool {
   claim Save.apply called
 
   seen = copy @slot.value
-  @slot.change(save => {
+  is_done = @slot.change(save => {
     was = copy save  // A proof can't name the slot's own value, so it compares copies.
-    save.apply(change, seen)
+    is_applied = save.apply(change, seen)
     now = copy save
 
     // Save's own claim is about its methods, and wouldn't stop this from replacing the whole value.
     prove keeps_points(was, now)
+    is_applied
   })
+
+  if not is_done {
+    toasts.show("Another tab had moved on, so nothing was changed.")
+  }
+
+  is_done
 }
 
-pub fn play(move: Move) { apply(:play(move)) }
+pub fn play(move: Move) -> ignorable Bool { apply(:play(move)) }
 
 // Sends a tile from the rack to the end of the password, or back again.
-pub fn toggle(tile: Tile) {
+pub fn toggle(tile: Tile) -> ignorable Bool {
   is_used = @row.has(tile)
   play(:place(tile, if is_used { :rack(hand_size) } else { :row(hand_size) }))
 }
 
 pub fn clear_row() {
-  for tile in copy @row { toggle(tile) }
+  for tile in copy @row {
+    if not toggle(tile) { return }
+  }
 }
 
-pub fn deal_next() { apply(:deal_next) }
+pub fn deal_next() -> ignorable Bool { apply(:deal_next) }
 
-pub fn start(new_game: Game) { apply(:start(new_game)) }
+pub fn start(new_game: Game) -> ignorable Bool { apply(:start(new_game)) }

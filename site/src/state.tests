@@ -27,7 +27,8 @@ test "an old tab's New game doesn't give a known player a second account" {
   tab.click("New game")
   tab.type("Player 1", "bo")
   tab.click("Deal")
-  if tab.is_visible("Deal") { tab.click("Deal") }
+  expect tab.is_visible("Another tab had moved on, so nothing was changed.")
+  tab.click("Deal")
   expect tab.texts(css(".scores li")) == ["Bo 0"]
 }
 

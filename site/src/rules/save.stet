@@ -57,8 +57,10 @@ fn Save.deal_next(edit self) { @game.deal_next() }
 
 fn Save.start(edit self, take game: Game) { @game = game }
 
-// `seen` is the save that was on show when the player asked for the change.
-pub fn Save.apply(edit self, change: Change, seen: Save) {
+// `seen` is the save that was on show when the player asked. Returns false if that was out of date.
+pub fn Save.apply(edit self, change: Change, seen: Save) -> ignorable Bool {
+  claim result == (seen == old self)
+
   // Nothing is done to a save that another tab has changed since this one drew it.
   claim if seen != old self { identical(self, old self) }
 
@@ -77,11 +79,14 @@ pub fn Save.apply(edit self, change: Change, seen: Save) {
     @banked(name) - old @banked(name) == if has_moved { won } else { 0 }
   }
 
+  if seen != self { return false }
   match change {
-    :play(move) => if @game == seen.game { @play(move) }
+    :play(move) => @play(move)
     :deal_next => @deal_next()
     :start(game) => @start(game)
   }
+
+  true
 }
 
 // Whatever moves are made in a round, and however many, it pays its pot once or pays nothing.

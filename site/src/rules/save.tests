@@ -26,7 +26,10 @@ test "the vault outlasts a lost round and a new game" {
 test "a move counts only if it was made on the game as it stands" {
   var save = Save(Game(1, ["Ada"]))
   stale = copy save
-  for tile in stale.game.round.hand.tiles[..3] { save.apply(:play(:place(tile, :row(0))), copy save) }
+  for tile in stale.game.round.hand.tiles[..3] {
+    save.apply(:play(:place(tile, :row(0))), copy save)
+  }
+
   save.apply(:play(:bank), stale)
   expect save.banked("Ada") == 0
   save.apply(:play(:bank), copy save)

@@ -28,8 +28,7 @@ fn dared_seed() -> Seed? {
 fn dismiss() { router.replace("?") }
 
 fn accept(seed: Seed) {
-  state.start(Game(seed, state.game.players))
-  dismiss()
+  if state.start(Game(seed, state.game.players)) { dismiss() }
 }
 
 // Opening a link doesn't end the game in progress until the player says so.

@@ -9,7 +9,7 @@ import ../words/nouns { a_noun }
 
 fn exchange(tile: Tile, suit: Suit) {
   at = state.round.hand.tiles.find(tile) else return
-  state.play(:exchange(tile, suit))
+  if not state.play(:exchange(tile, suit)) { return }
   drawn = state.round.hand.tiles[at]
   if drawn != tile {
     toasts.show("You traded the {tile.label()} for the {drawn.label()}.")

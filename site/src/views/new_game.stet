@@ -19,8 +19,7 @@ pub view NewGameDialog(on.close) {
       return
     }
 
-    state.start(Game(state.random_seed(), players))
-    on.close()
+    if state.start(Game(state.random_seed(), players)) { on.close() }
   }
 
   <dialog.Dialog aria-label="Start a game" on.close={on.close()}>

@@ -1,5 +1,5 @@
 import test_tabs { css }
-import ../playing { open_game, tap_tiles, tiles_in }
+import ../playing { fall_behind, open_game, tap_tiles, tiles_in }
 
 with test_tabs
 
@@ -88,7 +88,7 @@ test "a tab that's out of date can't risk a pot that it hasn't shown" {
   tap_tiles(other, "red goat, red A, blue 4")
   other.click("One more")
   tap_tiles(other, "yellow K")
-  tab.store(:unsent, "save", other.stored(:unsent, "save"), is_heard: false)
+  fall_behind(tab, other)
   tab.click("One more")
   tab.reload()
   expect tab.texts(css(".pot")) == ["20"]

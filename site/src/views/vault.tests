@@ -1,5 +1,5 @@
 import test_tabs { BrowserTab, css, open_tab }
-import ../playing { bank_opening_pot, give_up, open_game, tap_tiles }
+import ../playing { bank_opening_pot, fall_behind, give_up, open_game, tap_tiles }
 
 with test_tabs
 
@@ -35,7 +35,7 @@ test "a tab that hasn't heard of another's banking neither erases it nor banks i
   tap_tiles(tab, "red goat, blue 4, green 7")
   other = open_game(browser: "other")
   bank_opening_pot(other)
-  tab.store(:unsent, "save", other.stored(:unsent, "save"), is_heard: false)
+  fall_behind(tab, other)
   tab.click(button)
   tab.reload()
   expect read_vault(tab) == "Ada 10 10"
@@ -49,8 +49,9 @@ test "a tab that hasn't heard of another's banking can deal again without erasin
   give_up(tab)
   other = open_game(players: ["Bo"], browser: "other")
   bank_opening_pot(other)
-  tab.store(:unsent, "save", other.stored(:unsent, "save"), is_heard: false)
+  fall_behind(tab, other)
   for button in buttons { tab.click(button) }
+  tab.click(buttons[buttons.size - 1])  // The first press only brought the tab up to date.
   tab.reload()
   expect tab.is_visible("Give up")
   expect read_vault(tab) == "Bo 10 10"
