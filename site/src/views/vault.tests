@@ -1,4 +1,4 @@
-import test_tabs { BrowserTab, css, open_tab }
+import test_tabs { BrowserTab, css, open_tab, wait }
 import ../playing { bank_opening_pot, fall_behind, give_up, open_game, tap_tiles }
 
 with test_tabs
@@ -76,6 +76,16 @@ test "points that are banked while storage is full are saved once there's room" 
   expect read_vault(tab) == "Ada 10 10"
   tab.set_storage_full(false)
   tab.click("Next form")
+  tab.reload()
+  expect read_vault(tab) == "Ada 10 10"
+}
+
+test "points that are banked while storage is full don't need another move to be saved" {
+  tab = open_game()
+  tab.set_storage_full(true)
+  bank_opening_pot(tab)
+  tab.set_storage_full(false)
+  wait(5s)
   tab.reload()
   expect read_vault(tab) == "Ada 10 10"
 }
