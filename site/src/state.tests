@@ -1,5 +1,5 @@
 // A tab that was frozen, or kept for the Back button, hasn't heard what the others have saved.
-import test_tabs { css }
+import test_tabs { css, open_tab, wait }
 import ./playing { bank_opening_pot, fall_behind, give_up, open_game, piece, tap_tiles, tiles_in }
 
 with test_tabs
@@ -78,4 +78,22 @@ test "whatever is pressed in an old tab, the newer save is left as it is, and th
   for button in presses { tab.click(button) }
   expect tab.stored(:unsent, "save") == other.stored(:unsent, "save")
   expect tab.texts(css(".scores li")) == other.texts(css(".scores li"))
+}
+
+test "whenever storage fills, and for however long, it holds what's on show soon after there's room" {
+  set_time_limit(120s)
+  (fills_at, outage) = (each(0, 3, 4, 5), each(0s, 10m))
+  first_tile = css(".rack li:first-child .piece")
+  presses = [first_tile, first_tile, first_tile, "Bank it", "Next form", first_tile]
+  tab = open_game()
+  tab.set_frame_rate(1)
+  for i, button in presses {
+    if i == fills_at { tab.set_storage_full(true) }
+    tab.click(button)
+  }
+
+  wait(outage)
+  tab.set_storage_full(false)
+  wait(5s)
+  expect open_tab("/").screen() == tab.screen()
 }
