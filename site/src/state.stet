@@ -48,6 +48,16 @@ fn apply(change: Change) -> ignorable Bool {
   is_done
 }
 
+// A slot whose save has failed only tries again at the next change, and there may never be one.
+task retry_saving {
+  run while @slot.has_failed
+
+  loop {
+    await sleep(2s)
+    apply(:nothing)
+  }
+}
+
 pub fn play(move: Move) -> ignorable Bool { apply(:play(move)) }
 
 // Sends a tile from the rack to the end of the password, or back again.

@@ -97,3 +97,19 @@ test "whenever storage fills, and for however long, it holds what's on show soon
   wait(5s)
   expect open_tab("/").screen() == tab.screen()
 }
+
+test "trying to save again neither nags nor overwrites what another tab has saved meanwhile" {
+  tab = open_game()
+  other = open_tab("/")
+  tab.set_storage_full(true)
+  tap_tiles(tab, "red goat")
+  expect tab.has_text(css("body"), "couldn't be saved")
+  tab.click("Dismiss")
+  wait(10s)
+  expect not tab.has_text(css("body"), "couldn't be saved")
+  tab.set_storage_full(false)
+  bank_opening_pot(other)
+  saved = other.stored(:unsent, "save")
+  wait(10s)
+  expect other.stored(:unsent, "save") == saved
+}

@@ -8,7 +8,7 @@ import ./round { Move, Points }
 pub data Account { total: Points = 0, best_pot: Points = 0 }
 
 // All that the page can do to a save.
-pub type Change = play(Move) | deal_next | start(Game)
+pub type Change = play(Move) | deal_next | start(Game) | nothing
 
 pub type Save { pub readonly game: Game, pub readonly vault: Map<Text, Account> = Map() }
   claim every method { keeps_points(old self, self) }
@@ -69,6 +69,7 @@ pub fn Save.apply(edit self, change: Change, seen: Save) -> ignorable Bool {
       :play(move) => is_played(old @game, move, @game)
       :deal_next => is_passed_on(old @game, @game)
       :start(game) => @game == game
+      :nothing => identical(self, old self)
     }
   }
 
@@ -84,6 +85,7 @@ pub fn Save.apply(edit self, change: Change, seen: Save) -> ignorable Bool {
     :play(move) => @play(move)
     :deal_next => @deal_next()
     :start(game) => @start(game)
+    :nothing => {}
   }
 
   true
