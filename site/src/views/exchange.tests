@@ -1,4 +1,4 @@
-import test_tabs { BrowserTab }
+import test_tabs { BrowserTab, wait }
 import ../playing { give_up, open_game, tap_tiles, tiles_in }
 
 with test_tabs
@@ -19,6 +19,16 @@ test "there are two exchanges, and a reload doesn't bring them back" {
   expect tiles_in(tab, ".password") == "yellow cat, red goat"
   expect tiles_in(tab, ".rack") == "blue 4, red Z, yellow K, blue duck, green 2"
   expect tab.is_disabled("Exchange (0 left)")
+}
+
+test "a double click on a pile doesn't move the tile that's behind it" {
+  tab = open_game()
+  tap_tiles(tab, "red goat, blue 4, green 7")
+  tab.click("Exchange (2 left)")
+  tab.click("Throw away red A")
+  wait(1s)
+  tab.double_click("Draw a letter")
+  expect tiles_in(tab, ".password") == "red goat, blue 4, green 7"
 }
 
 test "an exchange that's abandoned costs nothing, and is forgotten" {

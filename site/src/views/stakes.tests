@@ -1,4 +1,4 @@
-import test_tabs { css }
+import test_tabs { css, wait }
 import ../playing { fall_behind, open_game, tap_tiles, tiles_in }
 
 with test_tabs
@@ -40,6 +40,15 @@ test "a double click draws one requirement" {
   tap_tiles(tab, "red A, red goat, blue 4")
   tab.double_click("One more")
   expect tab.count(css(".demand")) == 2
+}
+
+test "a double click draws one requirement, even if the row already meets it" {
+  tab = open_game(deck: [:mixed_colors, :measures(:length, :odd), :matching_ends])
+  tap_tiles(tab, "red goat, blue 4, green 7")
+  tab.click("One more")
+  wait(1s)
+  tab.double_click("One more")
+  expect tab.texts(css(".pot")) == ["40"] and tab.is_enabled("Bank it")
 }
 
 test "banking shows the row and what would have come next, and leads to a fresh form" {
