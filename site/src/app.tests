@@ -1,5 +1,6 @@
-import test_tabs { BrowserTab, css, open_tab }
+import test_tabs { BrowserTab, css, open_tab, wait }
 import ./playing { give_up, open_game, piece, tiles_in }
+import ./rules/requirements { Requirement }
 
 with test_tabs
 
@@ -68,4 +69,38 @@ test "a double click on the last Bank it leaves the results showing" {
 test "clicking about at random breaks nothing" {
   set_time_limit(120s)
   open_game(players: ["Ada", "Bo"]).run_random_steps(150)
+}
+
+// Makes these presses, the last of them perhaps twice, and says how the round then stands.
+fn after_pressing(buttons: [Text], width: Int, is_double: Bool) -> Text {
+  met_already: List<Requirement> = [:mixed_colors, :measures(:length, :odd)]
+  tab = open_game(deck: met_already, browser: "{is_double}")
+  tab.set_reduced_motion(true)
+  tab.resize(width, 800)
+  type_row(tab, "g47")
+  for button in buttons[..buttons.size - 1] { tab.click(button) }
+  wait(1s)
+  last = buttons[buttons.size - 1]
+  if is_double { tab.double_click(last) } else { tab.click(last) }
+  "{tab.texts(css(".progress, .pot, .stamp, dialog h2")).join(", ")}: {tiles_in(tab, ".password")}"
+}
+
+test "a double click on a button does just what a single one does" {
+  set_time_limit(120s)
+  width = each(1280, 390)
+  buttons: List<Text> = each(
+    ["One more"],
+    ["Bank it"],
+    ["Bank it", "Next form"],
+    ["Give up", "Keep trying"],
+    ["Give up", "Yes, give up"],
+    ["Exchange (2 left)", "Throw away red A", "Draw a letter"],
+    ["Exchange (2 left)", "Keep my tiles"],
+    ["How to play", "Got it"],
+    ["Vault", "Close"],
+    ["New game", "Deal"],
+  )
+
+  expect after_pressing(buttons, width, is_double: true)
+    == after_pressing(buttons, width, is_double: false)
 }

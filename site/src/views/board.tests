@@ -56,3 +56,9 @@ fn marked(tab: BrowserTab) -> Text {
     .filter(label => tab.count(css(".blamed[aria-label='{label}']")) == 1)
     .join(", ")
 }
+
+test "quick taps in one place take one tile after another" {
+  tab = open_game()
+  tab.double_click(piece("red goat"))
+  expect tiles_in(tab, ".password") == "red goat, blue 4"
+}
