@@ -46,16 +46,24 @@ pub view Board() {
   </div>
 }
 
+// Tiles slide along the rack, so quick taps in one place are meant for one tile after another. At
+// other times, a quick second click belongs to the button that was over the tile.
+action allow_quick_taps() {
+  restart if running
+
+  await sleep(500ms)
+}
+
 view TileButton(tile: Tile) {
-  // Tiles slide along the rack, so quick taps in one place are meant for one tile after another.
   <button
     id="tile-{tile.face.label()}"
     class="plain piece"
     class.blamed={state.verdict.blamed.has(tile)}
     aria-label={tile.label()}
-    data-allow-double-press=""
+    data-allow-double-press={if allow_quick_taps.running { some("") } else { none }}
     on.click={
       state.toggle(tile)
+      allow_quick_taps()
 
       // The tile is a new button in its other list, so the focus has to be sent after it.
       Window.focus("tile-{tile.face.label()}")

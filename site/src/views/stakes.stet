@@ -22,7 +22,9 @@ pub view Stakes() {
       "Bank it"
       <small>"Keep {@pot} for good"</small>
     </button>
+    // Each pot gets a new button, so that Stet drops the second half of a double click.
     <button
+      key={@pot}
       class="chunky pink"
       aria-label="One more"
       disabled={not (@is_passing and @has_more)}
