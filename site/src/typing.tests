@@ -21,3 +21,17 @@ test "typing in a dialog, or after banking, moves no tiles" {
   tab.press("backspace")
   expect tiles_in(tab, ".banked-row") == "red goat, green 7, yellow K"
 }
+
+test "a letter can be typed as the capital that its tile shows" {
+  tab = open_game()
+  tab.press("shift+k")
+  expect tiles_in(tab, ".password") == "yellow K"
+}
+
+test "a key that's held a little too long leaves its tile in the password" {
+  tab = open_game()
+  tab.key_down("k")
+  tab.key_repeat("k")
+  tab.key_up("k")
+  expect tiles_in(tab, ".password") == "yellow K"
+}
