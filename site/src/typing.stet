@@ -25,5 +25,9 @@ fn key_of(face: Face) -> Text { face.label().first_bytes(1).lower_ascii() }
 expect Set.of(Suit.all.flat_map(suit => suit.faces()).map(key_of)).size == 26
 
 pub fn press(key: KeyEvent) {
-  if @listener.press(key, @commands) is some(tile) { state.toggle(tile) }
+  // Tiles show capitals, so Shift makes no difference.
+  tile = @listener.press(KeyEvent { ..key, shift: false }, @commands) else return
+
+  // A tile's own key would send it in and out for as long as it was held.
+  if not key.repeat or key.key == "Backspace" { state.toggle(tile) }
 }
