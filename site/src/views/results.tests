@@ -1,4 +1,4 @@
-import test_tabs { BrowserTab, css }
+import test_tabs { BrowserTab, css, wait }
 import ../playing { bank_opening_pot, give_up, open_game, tap_tiles }
 
 with test_tabs
@@ -48,4 +48,13 @@ test "two of three friends can tie, and the game waits for the last of them" {
   bank_opening_pot(tab)
   expect tab.texts(css(".results h2")) == ["Ada and Cy tie!"]
   expect tab.texts(css(".scores li")) == ["Ada 20", "Bo 10", "Cy 20"]
+}
+
+test "a long name doesn't push the totals off a phone's screen" {
+  tab = open_game(players: ["Maximilianusz"])
+  tab.resize(360, 700)
+  play_rounds(tab, [true, false, false])
+  wait(1s)
+  total = tab.bounding_box(css("tbody td:last-child"))
+  expect total.x + total.width <= 360.0
 }
