@@ -98,6 +98,13 @@ table { width: 100% !important; min-width: 0 !important; table-layout: auto }
 th, td { min-width: 0; background: var(--paper); font-size: clamp(0.8rem, 3vw, 1rem) }
 td:last-child { font-weight: 900 }
 
+/* A long name wraps, so that the points stay in sight. */
+tbody tr > :first-child { white-space: normal; overflow-wrap: anywhere }
+
+@media (max-width: 34rem) {
+  th, td { padding-inline: 0.2rem !important }
+}
+
 h3 {
   margin: 0;
   color: var(--faint-ink);
