@@ -44,6 +44,29 @@ pub fn judge(round: Round) -> Verdict {
   Verdict { search, row, failures, blamed }
 }
 
+// The requirement that one more draw would have brought, and a row that would have met it too.
+pub data WhatIf { next: Requirement, answer: List<Tile>? }
+
+pub fn what_if(round: Round) -> WhatIf? {
+  claim result?.next == round.next_requirement()
+
+  // The tiles are said to have been enough just when some row of them would have worked.
+  claim if result is some(found) {
+    if found.answer is some(row) {
+      would_work(row, round, found.next)
+    } else {
+      every row: List<Tile> { not would_work(row, round, found.next) }
+    }
+  }
+
+  next = try round.next_requirement()
+  WhatIf { next, answer: solve(round.hand.tiles, round.requirements + [next]).solution }
+}
+
+spec fn would_work(row: [Tile], round: Round, next: Requirement) -> Bool {
+  is_arrangement(row, round.hand.tiles) and are_met(round.requirements, row) and is_met(next, row)
+}
+
 // No innocent tile is marked, and every tile that a complaint names is.
 spec fn is_fair_blame(blamed: [Tile], requirements: [Requirement], row: [Tile]) -> Bool {
   are_guilty = every tile in blamed {

@@ -1,5 +1,6 @@
 // How a round ended.
-import ../rules/solver { Search, solve }
+import ../rules/solver { Search }
+import ../rules/verdict { what_if }
 import ../state
 import ../words/demands { demand }
 import ./tile_row { TileRow }
@@ -23,11 +24,10 @@ view Banked() {
   <p class="stamp good">"Account created"</p>
   <p class="headline">"{state.round.pot.with_commas()} points banked"</p>
   <TileRow tiles={state.row} class="banked-row"/>
-  if state.round.next_requirement() is some(next) {
-    search = solve(state.round.hand.tiles, state.round.requirements + [next])
+  if what_if(state.round) is some(found) {
     <p class="what-if">
-      "Next up was “{demand(next)}” "
-      if search.solution is none {
+      "Next up was “{demand(found.next)}” "
+      if found.answer is none {
         "These seven tiles couldn't have done it. Well dodged."
       } else {
         "These seven tiles could have done it. Oh well."
