@@ -15,6 +15,15 @@ an answer. The best total after three forms wins. Up to six friends can take tur
 
 It's written in Stet, whose pages are experimental. It has only been tried in Chromium.
 
+## Questions for the owner
+
+1. **How far does "Banked points can never be lost" go?** The vault lives in one browser, so the
+   cases under "Not kept" below still lose points. A backup file that players download, or a server,
+   would cover them.
+2. **Does "each failure is named" mean each requirement, or each place?** Every broken requirement
+   gets one sentence. If it's broken in two places, the second is named once the first is mended.
+   Naming them all would make the list longer on a phone.
+
 ## The rules that it keeps
 
 **Every requirement is checked against the exact row, and each failure is named.**
@@ -31,37 +40,45 @@ It's written in Stet, whose pages are experimental. It has only been tried in Ch
 
 - Proved: once you give up, and not before, the verdict either has a row of your tiles that meets
   every requirement, or no row of any of those tiles, in any order, does. That's about the seven
-  tiles in hand, and not about what an unused exchange might have brought.
-- Only tested: the count that the page shows, 13,700 with the empty row, and that the "Next up
-  was" line after banking searches the right tiles and requirements.
+  tiles in hand, and not about what an unused exchange might have brought. The same goes for the
+  "Next up was" line after banking, with the next requirement added.
+- Only tested: the count that the page shows, 13,700 with the empty row.
 
 **Banked points can never be lost.**
 
 - Proved of playing: no move, next round or new game lowers anyone's points in the vault. Banking
   adds exactly the pot, to the player whose turn it is, and closes the round, so that no run of
-  moves is paid twice. A move that was made on an out-of-date game changes nothing.
+  moves is paid twice. A move, next round or new game that was asked for on an out-of-date save
+  changes nothing.
 - Proved of the page: no handler erases the save, or writes to storage except through `state.apply`,
   and the change which that makes loses no points. This trusts Stet's storage slot to save what it's
-  given. It wouldn't notice a `set` added to the end of `state.apply` itself, which is left to the
-  tests of out-of-date tabs.
-- Proved of reading: a save reads back as it was written. In a damaged one, if the vault is still a
-  JSON object with no name twice, every total that can be read is kept, whatever has happened to the
-  game or to the other accounts.
-- Only tested: that the page uses that reader, a reload, a tab that's out of date, full storage, and
-  the biggest pot. So are the other rescues: a readable game is kept, an unreadable total becomes
-  that player's biggest pot, and a name that's there twice keeps its higher total.
-- Not kept: the vault is in the browser's storage, so it goes if the site's data is cleared, and
-  nothing can be saved while storage is full. Browsers have no lock on it, so two tabs that save
-  within a few milliseconds could lose one change. A total that's been deleted reads as 0. If the
-  save isn't JSON at all, the page starts afresh, and sets the old text aside as `save.unread`.
+  given. It wouldn't notice a write added inside `state.apply` itself, after its check, which is
+  left to the tests of out-of-date tabs.
+- Proved of reading: a save reads back as it was written. If a damaged one is still JSON, and has
+  one vault with no name twice, every total that can be read is kept, whatever has happened to the
+  game or to the other accounts. A total that's missing or can't be read becomes the biggest pot.
+- Only tested: that the page uses that reader, a reload, that an out-of-date tab is recognized, and
+  the biggest pot. So is a save that fails while storage is full, which is tried again every two
+  seconds. So are the other rescues: a readable game is kept, a name that's there twice keeps its
+  higher total, and in text that isn't JSON or has lost its vault, each whole account is found.
+- Not kept:
+  - The vault goes if the site's data is cleared, by the player or by the browser.
+  - While storage is full, new points are only in that tab, and a notice says so. They go if it's
+    closed or reloaded before there's room, or if another tab saves first.
+  - Browsers have no lock on storage, so two tabs that save within a few milliseconds could lose one
+    change.
+  - Damage to a player's own entry, or a save that's cut off before it, can lose their points. Text
+    that can't be read in full is set aside as `save.replaced` or `save.unread`, but the page
+    doesn't offer it back.
 
 **Players take turns, and the highest total wins.**
 
 - Proved: turns go round the seats in order, an open round can't be skipped, and the game ends when
   the last player has finished the third form. A total starts at 0, and gains just the pots banked
   on that player's turns. The winners are everyone with the highest total, unless that's 0. The
-  **New game** form never gives two players one account, or a known player a second one.
-- Only tested: which names count as the same, that good names are accepted, and that the form is
+  **New game** form accepts any one to six different names and seats them in order. It never gives
+  two players one account, or a known player a second one.
+- Only tested: which names count as the same, that blank fields are skipped, and that the form is
   given the vault's names.
 
 **You can bank or draw only while the row meets every requirement.**
@@ -91,6 +108,8 @@ mouse, touch and keyboard, and read back the tiles, marks, failures, pots and sc
   password's tiles aren't in your hand, which is where the risk comes from.
 - An exchange draws an unseen letter, digit or animal, as you choose. Each form is a new hand.
 - A new game's scores start at 0, and the vault keeps every point by name, whatever its capitals.
+- Tabs share one game. A press in a tab that has missed another's move does nothing but bring it up
+  to date, and it says so.
 - A dare repeats the hands turn by turn. Its requirements still depend on the rows that you make.
 
 ## The code
