@@ -60,7 +60,7 @@ It's written in Stet, whose pages are experimental. It has only been tried in Ch
 - Only tested: that the page uses that reader, a reload, that an out-of-date tab is recognized, and
   the biggest pot. So is a save that fails while storage is full, which is tried again every two
   seconds. So are the other rescues: a readable game is kept, a name that's there twice keeps its
-  higher total, and in text that isn't JSON or has lost its vault, each whole account is found.
+  higher total, and after a slip or a cut anywhere in the text, each whole account is found.
 - Not kept:
   - The vault goes if the site's data is cleared, by the player or by the browser.
   - While storage is full, new points are only in that tab, and a notice says so. They go if it's
