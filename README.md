@@ -15,18 +15,29 @@ an answer. The best total after three forms wins. Up to six friends can take tur
 
 It's written in Stet, whose pages are experimental. It has only been tried in Chromium.
 
-## Questions for the owner
+## Hacking a form
 
-1. **How far does "Banked points can never be lost" go?** The vault lives in one browser, so the
-   cases under "Not kept" below still lose points. A backup file that players download, or a server,
-   would cover them.
-2. **Does "each failure is named" mean each requirement, or each place?** Every broken requirement
-   gets one sentence. If it's broken in two places, the second is named once the first is mended.
-   Naming them all would make the list longer on a phone.
+With two or more players, giving up holds the answer back. Each other player gets one try, in seat
+order, starting after the one who gave up. A try starts with an empty row, the same requirements and
+the seven tiles held at the give-up. It has no exchange, draw or bank, and it's blind: nothing marks
+the row until it's submitted.
+
+- **Hack it** submits a row of at least one tile. If it meets every requirement, it wins half the
+  pot and ends the tries. If not, it stays on show with its failures until the players move on.
+- **It's impossible** records a call, which the later friends can see. If nobody hacks the form, the
+  verdict follows the last try, and each true call wins a tenth of the pot. A wrong one is free.
+- What's won is banked at once, counts toward the total and the winner, and can be a biggest pot.
+  The results wait for the last form's tries, and have a Hacks column unless the game is solo.
+- Tries use up no turn, and change no deal. A reload or another tab carries on from the same try,
+  and a double click never uses up the next friend's.
+- A new game drops unfinished tries, and pays no calls. They're unfinished for as long as the last
+  friend's failed row is on show.
+- A form that was given up before there was hacking stays finished.
 
 ## The rules that it keeps
 
-**Every requirement is checked against the exact row, and each failure is named.**
+**Every requirement is checked against the exact row, and each failure is named.** A broken
+requirement gets one sentence, however many places it's broken in.
 
 - Proved: the row starts empty, a tile goes just where it's put while the others keep their order,
   and that's the row that's checked. A requirement gets a complaint just when the row breaks its
@@ -44,7 +55,8 @@ It's written in Stet, whose pages are experimental. It has only been tried in Ch
   "Next up was" line after banking, with the next requirement added.
 - Only tested: the count that the page shows, 13,700 with the empty row.
 
-**Banked points can never be lost.**
+**Banked points can never be lost.** The vault lives in one browser, with no backup or server, and
+the limits under "Not kept" are accepted. A total that can't be read becomes the biggest pot.
 
 - Proved of playing: no move, next round or new game lowers anyone's points in the vault. Banking
   adds exactly the pot, to the player whose turn it is, and closes the round, so that no run of
@@ -110,6 +122,8 @@ mouse, touch and keyboard, and read back the tiles, marks, failures, pots and sc
 - A new game's scores start at 0, and the vault keeps every point by name, whatever its capitals.
 - Tabs share one game. A press in a tab that has missed another's move does nothing but bring it up
   to date, and it says so.
+- The pot, or a try's prize, stays in sight while tiles are being arranged.
+- No joke appears twice on a form.
 - A dare repeats the hands turn by turn. Its requirements still depend on the rows that you make.
 
 ## The code
