@@ -1,12 +1,8 @@
-import test_tabs { BrowserTab, css, open_tab, wait }
-import ./playing { give_up, open_game, piece, tiles_in }
+import test_tabs { css, open_tab, wait }
+import ./playing { give_up, open_game, piece, tiles_in, type_row }
 import ./rules/requirements { Requirement }
 
 with test_tabs
-
-fn type_row(tab: BrowserTab, keys: Str) {
-  for key in keys.chars { tab.press("{key}") }
-}
 
 test "a first visit is dealt seven tiles" { expect open_tab("/").count(css(".tile")) == 7 }
 

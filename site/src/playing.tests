@@ -2,10 +2,12 @@
 import json
 import test_tabs { BrowserTab, css, open_tab }
 import ./rules/dealer { Deal }
+import ./rules/game { Game, Players, Seed }
 import ./rules/hand { Hand }
 import ./rules/requirements { Requirement }
 import ./rules/round { Round }
 import ./rules/samples { row_of }
+import ./rules/save { Save }
 
 const tiles = row_of("red goat, blue 4, green 7, red A, yellow K, blue duck, green 2")
 const spares = row_of("red Z, blue E, yellow 6, red 1, yellow cat, green fish")
@@ -28,6 +30,26 @@ pub fn open_game(
   tab = open_tab("/", browser: browser)
   tab.store(:unsent, "save", game.replace("PLAYERS", json.encode(players)).replace("ROUND", round))
   tab
+}
+
+// Opens the page on the first form of a real deal.
+pub fn open_deal(seed: Seed, players: Players = ["Ann", "Bo", "Cy"], browser: Str = "tab") -> BrowserTab {
+  tab = open_tab("/", browser: browser)
+  tab.store(:unsent, "save", json.encode(Save(Game(seed, players))))
+  tab
+}
+
+pub fn type_row(tab: BrowserTab, keys: Str) {
+  for key in keys.chars { tab.press("{key}") }
+}
+
+// Types each word as a row, and takes one more requirement with it.
+pub fn draw_with(tab: BrowserTab, rows: Str) {
+  for keys in rows.words() {
+    if tab.is_enabled("Clear") { tab.click("Clear") }
+    type_row(tab, keys)
+    tab.click("One more")
+  }
 }
 
 pub fn piece(label: Str) -> Text { css(".piece[aria-label='{label}']") }

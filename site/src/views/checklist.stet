@@ -4,10 +4,12 @@ import ../rules/requirements { Requirement, multiplier }
 import ../rules/round { max_requirements, opening_pot }
 import ../state
 import ../words/complaints { complaint }
-import ../words/demands { demand, small_print }
+import ../words/demands { demand }
+import ../words/jokes { small_print }
 
 pub view Checklist() {
   live requirements = state.round.requirements
+  live jokes = small_print(@requirements)
   live met = @requirements.size - state.verdict.failures
   live to_come = max_requirements - @requirements.size
 
@@ -18,7 +20,7 @@ pub view Checklist() {
     </header>
     <ol reversed aria-live="polite">
       for i, requirement in reverse @requirements key requirement {
-        <Item number={i + 1} requirement={requirement}/>
+        <Item number={i + 1} requirement={requirement} joke={@jokes[i]}/>
       }
     </ol>
     if @to_come > 0 and state.round.stage == :open {
@@ -27,7 +29,7 @@ pub view Checklist() {
   </section>
 }
 
-view Item(number: Int, requirement: Requirement) {
+view Item(number: Int, requirement: Requirement, joke: Str) {
   live objection = complaint(requirement, state.row)
 
   <li class.failed={@objection is not none}>
@@ -41,7 +43,7 @@ view Item(number: Int, requirement: Requirement) {
           <strong class="complaint">{sentence}</strong>
           " "
         }
-        <span class="small-print">{small_print(requirement)}</span>
+        <span class="small-print">{joke}</span>
       </p>
     </div>
     <span class="worth">

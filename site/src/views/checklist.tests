@@ -1,5 +1,5 @@
 import test_tabs { css }
-import ../playing { open_game, tap_tiles }
+import ../playing { draw_with, open_deal, open_game, tap_tiles }
 
 with test_tabs
 
@@ -21,4 +21,13 @@ test "each requirement has its own tick or cross" {
   expect tab.texts(css(".failed .demand")) == ["No goat beside an even digit."]
   expect tab.attribute(css(".checklist li:first-child .mark"), "aria-label") == "Not met"
   expect tab.attribute(css(".checklist li:last-child .mark"), "aria-label") == "Met"
+}
+
+test "two requirements of one kind have a different joke under each" {
+  tab = open_deal(3)
+  draw_with(tab, "cgb cge cgeb29")
+  expect tab.texts(css("li:nth-child(odd) .demand"))
+    == ["Any cat must be beside an odd digit.", "Any goat must be beside a red tile."]
+  expect tab.texts(css("li:nth-child(odd) .small-print"))
+    == ["It gets lonely.", "It can't be left unsupervised."]
 }

@@ -1,5 +1,5 @@
 import ../rules/samples { row_of }
-import ./demands { demand, small_print }
+import ./demands { demand }
 
 const usual_row = "red goat, blue 4, blue K, green duck, red 3, yellow A"
 
@@ -61,10 +61,4 @@ test "something that's missing is named" {
 test "every fault has a complaint" (requirement: Requirement, tiles: List<Tile>) {
   if find_fault(requirement, tiles) is none { return }
   expect complaint(requirement, tiles) is some(sentence) and sentence.ends_with(".")
-}
-
-test "the small print has the facts that a row is judged by" {
-  expect small_print(:measures(:legs, :even))
-    == "Legs: bee 6, spider 8, fish 0, duck 2, cat 4, goat 4."
-  expect small_print(:sorted(:animal)) == "By size: bee, spider, fish, duck, cat, goat."
 }

@@ -1,6 +1,5 @@
 // Puts each requirement into words.
 import ../rules/requirements { Measure, Requirement, Target }
-import ../rules/tiles { Animal }
 import ./nouns { a_noun, noun, nouns }
 
 pub fn demand(requirement: Requirement) -> Text {
@@ -48,34 +47,5 @@ fn quantity(target: Target) -> Text {
     :exactly(wanted) => "exactly {wanted}"
     :even => "an even number"
     :odd => "an odd number"
-  }
-}
-
-// The form's reason for a requirement. Where a player needs a fact to meet it, this gives the fact.
-pub fn small_print(requirement: Requirement) -> Text {
-  match requirement {
-    :measures(:length, :even) => "We store them in pairs."
-    :measures(:length, :odd) => "Hackers can't split it fairly."
-    :measures(:length, _) => "Perfectly reasonable, really."
-    :measures(:count(:species(_)), _) => "The chief executive's daughter insists."
-    :measures(:count(:colored(_)), _) => "See the brand guidelines, page 412."
-    :measures(:count(_), _) => "A consultant was paid a lot for this."
-    :measures(:digit_sum, _) => "Accounting has been asking questions."
-    :measures(:legs, _) => "Legs: {Animal.all.map(it => "{it.name} {it.legs}").join(", ")}."
-    :measures(:colors, _) => "Marketing wants it to pop."
-    :placed(:first, _) => "First impressions matter."
-    :placed(:middle, _) => "It's load-bearing. You'll need an odd number of tiles."
-    :placed(:last, _) => "We like a strong finish."
-    :apart(:species(_), _) => "Not after last time."
-    :apart(_, _) => "They're not on speaking terms."
-    :escorted(_, _) => "It can't be left unsupervised."
-    :between(_, _) => "Security is like a sandwich."
-    :ahead_of(_, _) => "It's a matter of seniority."
-    :outnumbers(_, _) => "In case it comes to a vote."
-    :sorted(:letter) => "Our filing clerk is very tired."
-    :sorted(:digit) => "Our investors like to see growth."
-    :sorted(:animal) => "By size: {Animal.all.map(it => it.name).join(", ")}."
-    :mixed_colors => "They start to conspire."
-    :matching_ends => "Like a hat and shoes."
   }
 }
