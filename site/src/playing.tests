@@ -82,3 +82,17 @@ pub fn bank_opening_pot(tab: BrowserTab) {
 pub fn fall_behind(tab: BrowserTab, other: BrowserTab) {
   tab.store(:unsent, "save", other.stored(:unsent, "save"), is_heard: false)
 }
+
+// Whether all that a selector matches is inside a window of this height, without scrolling.
+pub fn is_in_sight(tab: BrowserTab, selector: Str, height: Int) -> Bool {
+  boxes = tab.bounding_boxes(css(selector))
+  not boxes.is_empty() and boxes.all(box => box.y >= 0.0 and box.y + box.height <= F64(height))
+}
+
+pub fn covers_a_tile(tab: BrowserTab, selector: Str) -> Bool {
+  cover = tab.bounding_box(css(selector))
+  tab.bounding_boxes(css(".piece")).any(tile => tile.overlaps(cover))
+}
+
+// These rows take the first form of deal 3 to eight requirements, and a pot of 1,920.
+pub const seven_draws = "cgb cge cgeb29 c9geb2 9geb2 9ge2b 9e2b"

@@ -9,7 +9,7 @@ pub view Stakes() {
 
   <section class="panel stakes" aria-label="The pot">
     <div class="heap"><Coins stacks={state.round.requirements.size}/></div>
-    <div>
+    <div class="amount">
       <h3>"The pot"</h3>
       <p class="pot" key={@pot}>{@pot}</p>
     </div>

@@ -1,5 +1,8 @@
 import test_tabs { css, wait }
-import ../playing { fall_behind, open_game, tap_tiles, tiles_in }
+import ../playing {
+  covers_a_tile, draw_with, fall_behind, is_in_sight, open_deal, open_game, seven_draws, tap_tiles,
+  tiles_in, type_row,
+}
 
 with test_tabs
 
@@ -101,4 +104,22 @@ test "a tab that's out of date can't risk a pot that it hasn't shown" {
   tab.click("One more")
   tab.reload()
   expect tab.texts(css(".pot")) == ["20"]
+}
+
+test "on a phone, the tiles and the pot are in sight while a row breaks three of eight requirements" {
+  set_time_limit(120s)
+  tab = open_deal(3)
+  tab.set_reduced_motion(true)
+  tab.resize(390, 760)
+  draw_with(tab, seven_draws)
+  tab.click("Clear")
+  type_row(tab, "cge9")
+  expect tab.texts(css(".tally, .pot")) == ["5 of 8 met", "1,920"]
+  expect is_in_sight(tab, ".piece, .pot", 760) and not covers_a_tile(tab, ".stakes")
+  panel = tab.bounding_box(css(".stakes"))
+  expect tab.bounding_boxes(css(".complaint")).count(box => box.y + box.height <= panel.y) == 3
+
+  // The phone is turned on its side.
+  tab.resize(760, 390)
+  expect is_in_sight(tab, ".pot", 390) and not covers_a_tile(tab, ".amount")
 }
