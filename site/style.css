@@ -114,6 +114,29 @@ h3 {
   text-transform: uppercase;
 }
 
+.blamed { animation: shake 0.4s }
+
+.blamed::after {
+  content: "!";
+  position: absolute;
+  top: -7%;
+  right: -7%;
+  width: 1.6em;
+  border: 2px solid var(--ink);
+  border-radius: 50%;
+  background: var(--bad);
+  color: white;
+  font-size: max(0.7rem, 2.5cqw);
+  font-weight: 900;
+  line-height: calc(1.6em - 4px);
+  text-align: center;
+}
+
+@keyframes shake {
+  25% { rotate: -6deg }
+  60% { rotate: 5deg }
+}
+
 @keyframes pop {
   from { opacity: 0; scale: 0.7 }
   70% { scale: 1.04 }

@@ -6,11 +6,12 @@ import ./typing
 import ./views/board { Board }
 import ./views/checklist { Checklist }
 import ./views/dare { DareBanner }
+import ./views/hacking { Try }
 import ./views/heckler { Heckler }
 import ./views/masthead { Masthead }
 import ./views/outcome { Outcome }
 import ./views/results { Results }
-import ./views/stakes { Stakes }
+import ./views/stakes { Prize, Stakes }
 import ./views/window { SiteWindow }
 
 // Every handler has to save through state.apply, which is proved to lose no points.
@@ -28,13 +29,19 @@ view Page() {
     <DareBanner/>
     <main>
       <SiteWindow>
-        if @is_open { <Board/> } else { <Outcome/> }
+        if @is_open {
+          <Board/>
+        } else if state.game.tries is some(tries) and tries.progress == :arranging {
+          <Try key={tries.friend()} tries={tries}/>
+        } else {
+          <Outcome key={state.game.is_turn_over()}/>
+        }
       </SiteWindow>
       if state.game.is_over() { <Results/> }
       <div class="demands" class.crowded={state.round.requirements.size > 6}>
         <Checklist/><Heckler/>
       </div>
-      if @is_open { <Stakes/> }
+      if @is_open { <Stakes/> } else if state.verdict.is_blind() { <Prize/> }
     </main>
     <dialog.ConfirmDialog/>
     <toasts.ToastList/>

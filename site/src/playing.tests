@@ -1,6 +1,6 @@
 // Helpers for the page's tests.
 import json
-import test_tabs { BrowserTab, css, open_tab }
+import test_tabs { BrowserTab, css, open_tab, wait }
 import ./rules/dealer { Deal }
 import ./rules/game { Game, Players, Seed }
 import ./rules/hand { Hand }
@@ -33,7 +33,11 @@ pub fn open_game(
 }
 
 // Opens the page on the first form of a real deal.
-pub fn open_deal(seed: Seed, players: Players = ["Ann", "Bo", "Cy"], browser: Str = "tab") -> BrowserTab {
+pub fn open_deal(
+  seed: Seed,
+  players: Players = ["Ann", "Bo", "Cy"],
+  browser: Str = "tab",
+) -> BrowserTab {
   tab = open_tab("/", browser: browser)
   tab.store(:unsent, "save", json.encode(Save(Game(seed, players))))
   tab
@@ -70,6 +74,31 @@ pub fn tiles_in(tab: BrowserTab, list: Str) -> Text {
 pub fn give_up(tab: BrowserTab) {
   tab.click("Give up")
   tab.click("Yes, give up")
+}
+
+// The wait keeps this from being taken for the second half of a double click.
+pub fn call_impossible(tab: BrowserTab) {
+  wait(1s)
+  tab.click("It's impossible")
+}
+
+pub fn hack_with(tab: BrowserTab, labels: Str) {
+  tap_tiles(tab, labels)
+  tab.click("Hack it")
+}
+
+// Ann's pot is 40, with "Any goat must be beside a red tile" and "more digits than letters".
+pub fn open_goat_form(players: Players = ["Ann", "Bo", "Cy"]) -> BrowserTab {
+  tab = open_deal(3, players: players)
+  draw_with(tab, "cgb cge")
+  tab
+}
+
+// Ann's pot is 40, with "exactly 2 letters" and "exactly 2 green tiles", and she holds one green.
+pub fn open_green_form(players: Players = ["Ann", "Bo", "Cy"], browser: Str = "tab") -> BrowserTab {
+  tab = open_deal(1, players: players, browser: browser)
+  draw_with(tab, "dk4 dkh")
+  tab
 }
 
 // Any three tiles meet the first requirement, whatever was dealt.

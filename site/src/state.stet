@@ -2,10 +2,11 @@
 import storage
 import widgets/toasts
 import ./rules/game { Game, Seed, max_seed }
-import ./rules/hand { hand_size }
+import ./rules/hand { Spot, hand_size }
 import ./rules/round { Move }
 import ./rules/save { Change, Save, keeps_points, read_save }
 import ./rules/tiles { Tile }
+import ./rules/tries { Attempt }
 import ./rules/verdict { judge }
 
 pub const save_key = "save"
@@ -19,8 +20,9 @@ live slot =
 pub live vault = @slot.value.vault
 pub live game = @slot.value.game
 pub live round = @game.round
+pub live hand = @game.hand()
 
-pub live verdict = judge(@round)
+pub live verdict = judge(@game)
 pub live row = @verdict.row
 
 pub fn random_seed() -> Seed { Random.below(max_seed + 1) }
@@ -60,10 +62,16 @@ task retry_saving {
 
 pub fn play(move: Move) -> ignorable Bool { apply(:play(move)) }
 
+pub fn attempt(made: Attempt) -> ignorable Bool { apply(:attempt(made)) }
+
+pub fn place(tile: Tile, spot: Spot) -> ignorable Bool {
+  if @game.tries is none { play(:place(tile, spot)) } else { attempt(:place(tile, spot)) }
+}
+
 // Sends a tile from the rack to the end of the password, or back again.
 pub fn toggle(tile: Tile) -> ignorable Bool {
   is_used = @row.has(tile)
-  play(:place(tile, if is_used { :rack(hand_size) } else { :row(hand_size) }))
+  place(tile, if is_used { :rack(hand_size) } else { :row(hand_size) })
 }
 
 pub fn clear_row() {

@@ -7,13 +7,10 @@ var listener = shortcuts.Listener()
 
 // Every key sends one tile into the password or out of it.
 live commands = {
-  var found = state.round.hand.tiles.map(tile => Command {
-    id: tile,
-    label: tile.label(),
-    keys: key_of(tile.face),
-  })
+  var found =
+    state.hand.tiles.map(tile => Command { id: tile, label: tile.label(), keys: key_of(tile.face) })
 
-  if state.round.hand.row().last() is some(last) {
+  if state.hand.row().last() is some(last) {
     found.push(Command { id: last, label: "Take back the last tile", keys: "backspace" })
   }
 

@@ -1,7 +1,9 @@
 // A game: every player has a round at each of three sign-up forms, and the highest total wins.
 import json { Json }
 import ./dealer { deal }
+import ./hand { Hand }
 import ./round { Move, Points, Round }
+import ./tries { Attempt, Tries, is_attempted }
 
 pub const forms_per_game = 3
 pub const max_players = 6
@@ -11,14 +13,19 @@ pub const solo_name = "Guest"
 pub type Seed = Int where 0 <= it <= max_seed
 pub type Players = List<Text> where 1 <= it.size <= max_players
 
-// `earlier` has what each round before this one won, in the order that they were played.
+// `earlier` has what each round before this one won, in the order that they were played. `tries`
+// are the friends' at this round, once it's been given up. A save from before hacking has none.
 pub type Game {
   pub readonly seed: Seed,
   pub readonly players: Players,
   earlier: List<Points> = [],
   pub readonly round: Round,
+  pub readonly tries: Tries? = none,
 }
   claim @earlier.size < @players.size * forms_per_game
+  claim if @tries is some(tries) {
+    tries.friends == @players.size - 1 and tries.belong_to(@round)
+  }
   claim every method { @players == old @players and @seed == old @seed }
   // What a round has won stays on the scoreboard.
   claim every method {
@@ -30,7 +37,7 @@ pub Game is Json
 pub fn Game.new(seed: Seed, take players: Players) -> Game {
   claim result.seed == seed and result.players == players
   claim result.form() == 0 and result.seat() == 0 and result.player() == players[0]
-  claim result.round.is_fresh()
+  claim result.round.is_fresh() and result.tries is none
   claim every seat in 0..result.players.size { result.points(seat) == 0 }
 
   Game { seed, players, round: Round(deal(seed, 0)) }
@@ -46,13 +53,41 @@ pub fn Game.seat(self) -> Size { @turn() % @players.size }
 pub fn Game.player(self) -> Str { @players[@seat()] }
 pub fn Game.next_player(self) -> Str { @players[(@seat() + 1) % @players.size] }
 
+// The friends try in seat order, starting after the player who gave up, who gets no try.
+pub fn Game.seat_of(self, friend: Size) -> Size {
+  claim result < @players.size
+  claim if friend < @players.size - 1 {
+    result != @seat()
+      and (result == @seat() + 1 + friend or result + @players.size == @seat() + 1 + friend)
+  }
+
+  (@seat() + 1 + friend) % @players.size
+}
+
+pub fn Game.name_of(self, friend: Size) -> Str { @players[@seat_of(friend)] }
+
+// The seat of whoever has the tiles, whether for their own turn or for a try.
+pub fn Game.active_seat(self) -> Size {
+  if @tries is some(tries) and not tries.are_over() { @seat_of(tries.friend()) } else { @seat() }
+}
+
+// The tiles that are being arranged.
+pub fn Game.hand(self) -> Hand { @tries?.hand else @round.hand }
+
+// A turn goes on until its round has ended, and so have any tries at it.
+pub fn Game.is_turn_over(self) -> Bool {
+  claim result == (@round.stage != :open and @tries?.progress is not some(:arranging | :missed))
+
+  if @tries is some(tries) { tries.are_over() } else { @round.stage != :open }
+}
+
 pub fn Game.is_last_turn(self) -> Bool { @turn() + 1 == @players.size * forms_per_game }
 
 pub fn Game.is_over(self) -> Bool {
-  // The game ends when the last player has finished the third form.
-  claim result == (@form() == 2 and @seat() == @players.size - 1 and @round.stage != :open)
+  // The game ends when the last player has finished the third form, and any tries at it are over.
+  claim result == (@form() == 2 and @seat() == @players.size - 1 and @is_turn_over())
 
-  @is_last_turn() and @round.stage != :open
+  @is_last_turn() and @is_turn_over()
 }
 
 pub fn Game.play(edit self, move: Move) {
@@ -64,36 +99,63 @@ pub fn Game.play(edit self, move: Move) {
     @points(seat) - old @points(seat) == if seat == @seat() { won } else { 0 }
   }
 
+  if @round.stage != :open { return }
   @round.play(move)
+  if @round.stage == :given_up and @players.size > 1 { @tries = Tries(@round, @players.size - 1) }
 }
 
-// The move goes to the round, and nothing else about the game changes.
+// The move goes to the round, and giving up starts the first friend's try, if there are friends.
+// Nothing else about the game changes.
 pub spec fn is_played(was: Game, move: Move, now: Game) -> Bool {
+  are_tries_right = if was.round.stage == :open and move is :give_up and was.players.size > 1 {
+    now.tries is some(tries) and tries.calls.is_empty() and tries.is_new_try(was.round)
+  } else {
+    now.tries == was.tries
+  }
+
   now.round == was.round.after(move)
+    and are_tries_right
     and now.seed == was.seed
     and now.players == was.players
     and now.earlier == was.earlier
 }
 
+pub fn Game.attempt(edit self, attempt: Attempt) {
+  claim is_tried(old self, attempt, self)
+
+  if edit @tries is some(tries) { tries.play(attempt, @round) }
+}
+
+// The attempt goes to the tries, if there are any. It uses up no turn, and changes no deal.
+pub spec fn is_tried(was: Game, attempt: Attempt, now: Game) -> Bool {
+  before = was.tries else return now == was
+  now.tries is some(after)
+    and is_attempted(before, attempt, was.round, after)
+    and now == Game { ..was, tries: now.tries }
+}
+
 pub fn Game.deal_next(edit self) {
   claim is_passed_on(old self, self)
 
-  if @round.stage == :open or @is_last_turn() { return }
+  if not @is_turn_over() or @is_last_turn() { return }
   next = Round(deal(@seed, @turn() + 1))
   @earlier.push(@round.winnings())
   @round = next
+  @tries = none
 }
 
 // The turn goes to the next seat, or from the last seat to the first and on to the next form. An
-// open round can't be skipped, a finished game gets no more, and dealing changes nobody's score.
+// open round or a try can't be skipped, a finished game gets no more, and dealing changes nobody's
+// score.
 pub spec fn is_passed_on(was: Game, now: Game) -> Bool {
-  if was.round.stage == :open or was.is_over() { return identical(now, was) }
+  if not was.is_turn_over() or was.is_over() { return identical(now, was) }
   is_last_seat = was.seat() == was.players.size - 1
   now.seat() == (if is_last_seat { 0 } else { was.seat() + 1 })
     and now.form() == (if is_last_seat { was.form() + 1 } else { was.form() })
     and now.player() == now.players[now.seat()]
     and now.player() == was.next_player()
     and now.round.is_fresh()
+    and now.tries is none
     and every seat in 0..was.players.size { now.points(seat) == was.points(seat) }
 }
 

@@ -1,14 +1,15 @@
 // All that the page keeps: the game in progress, and the vault of every point ever banked. They
 // are one value so that a pot can't be saved as banked in one and not in the other.
 import json { Json }
-import ./game { Game, is_passed_on, is_played }
+import ./game { Game, is_passed_on, is_played, is_tried }
 import ./requirements { are_met }
 import ./round { Move, Points }
+import ./tries { Attempt }
 
 pub data Account { total: Points = 0, best_pot: Points = 0 }
 
 // All that the page can do to a save.
-pub type Change = play(Move) | deal_next | start(Game) | nothing
+pub type Change = play(Move) | attempt(Attempt) | deal_next | start(Game) | nothing
 
 pub type Save { pub readonly game: Game, pub readonly vault: Map<Text, Account> = Map() }
   claim every method { keeps_points(old self, self) }
@@ -53,6 +54,8 @@ fn Save.play(edit self, move: Move) {
   }
 }
 
+fn Save.attempt(edit self, attempt: Attempt) { @game.attempt(attempt) }
+
 fn Save.deal_next(edit self) { @game.deal_next() }
 
 fn Save.start(edit self, take game: Game) { @game = game }
@@ -67,6 +70,7 @@ pub fn Save.apply(edit self, change: Change, seen: Save) -> ignorable Bool {
   claim if seen == old self {
     match change {
       :play(move) => is_played(old @game, move, @game)
+      :attempt(attempt) => is_tried(old @game, attempt, @game)
       :deal_next => is_passed_on(old @game, @game)
       :start(game) => @game == game
       :nothing => identical(self, old self)
@@ -83,6 +87,7 @@ pub fn Save.apply(edit self, change: Change, seen: Save) -> ignorable Bool {
   if seen != self { return false }
   match change {
     :play(move) => @play(move)
+    :attempt(attempt) => @attempt(attempt)
     :deal_next => @deal_next()
     :start(game) => @start(game)
     :nothing => {}

@@ -1,3 +1,4 @@
+import json
 import ./dealer { Deal }
 import ./hand { Hand }
 import ./samples { row_of }
@@ -9,8 +10,12 @@ fn failing_round() -> Round {
   round.after(:draw)
 }
 
+fn solo(round: Round) -> Game {
+  json.decode<Game>(json.fill(`{"seed": 1, "players": ["Ada"], "round": ?}`, round))
+}
+
 test "an open round is judged by the player's own row" {
-  expect judge(failing_round()) == Verdict {
+  expect judge(solo(failing_round())) == Verdict {
     search: none,
     row: row_of("red A, red goat, blue 4"),
     failures: 1,
@@ -19,7 +24,7 @@ test "an open round is judged by the player's own row" {
 }
 
 test "a round that was given up is judged by the row that would have worked" {
-  verdict = judge(failing_round().after(:give_up))
+  verdict = judge(solo(failing_round().after(:give_up)))
   expect verdict.row == row_of("red A, red goat, green 7")
   expect verdict.failures == 0 and verdict.blamed.is_empty()
 }

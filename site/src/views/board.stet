@@ -11,11 +11,11 @@ const rack_list = 1
 
 fn drop_tile(move: sortable.Move<Tile>) {
   index = move.to.index
-  state.play(:place(move.id, if move.to.list == row_list { :row(index) } else { :rack(index) }))
+  state.place(move.id, if move.to.list == row_list { :row(index) } else { :rack(index) })
 }
 
 pub view Board() {
-  live lists: List<List<Tile>> = [state.row, state.round.hand.rack()]
+  live lists: List<List<Tile>> = [state.row, state.hand.rack()]
   live board = sortable.board(
     @lists,
     tile => tile,
@@ -25,7 +25,7 @@ pub view Board() {
   )
 
   <header>
-    <h3>"Choose a password, {state.game.player()}"</h3>
+    <h3>"Choose a password, {state.game.players[state.game.active_seat()]}"</h3>
     <button class="minor" disabled={state.row.is_empty()} on.click={state.clear_row()}>
       "Clear"
     </button>
@@ -38,7 +38,10 @@ pub view Board() {
       view row(tile) { <TileButton tile={tile}/> }
     </sortable.Column>
   </div>
-  <header><h3>"Your tiles"</h3><ExchangeButton/><GiveUpButton/></header>
+  <header>
+    <h3>"Your tiles"</h3>
+    if state.round.stage == :open { <ExchangeButton/><GiveUpButton/> }
+  </header>
   <div class="tray rack">
     <sortable.Column board={@board} index={rack_list} label="Your tiles" class="tiles">
       view row(tile) { <TileButton tile={tile}/> }

@@ -22,6 +22,7 @@ li {
 }
 
 li.failed { --tone: var(--bad); background: #ffe6e6 }
+li.blind { grid-template-columns: 1fr auto; background: var(--paper) }
 
 .mark {
   display: grid;
@@ -62,7 +63,7 @@ li.failed { --tone: var(--bad); background: #ffe6e6 }
   ol { gap: 0.25rem }
   li { gap: 0.5rem; padding: 0.25rem 0.5rem; border-width: 2px; font-size: 0.88rem }
   li.failed { order: -1 }
-  li:not(.failed) .notes { display: none }
+  li:not(.failed, .blind) .notes { display: none }
   .notes { font-size: 0.8rem }
   .mark { width: 1.4rem; height: 1.4rem }
   .worth { padding: 0 0.3rem }

@@ -10,13 +10,16 @@ import ../words/jokes { small_print }
 pub view Checklist() {
   live requirements = state.round.requirements
   live jokes = small_print(@requirements)
-  live met = @requirements.size - state.verdict.failures
   live to_come = max_requirements - @requirements.size
 
   <section class="checklist" aria-label="Requirements">
     <header>
       <h2>"Password requirements"</h2>
-      <p class="tally" role="status">"{@met} of {@requirements.size} met"</p>
+      if state.verdict.failures is some(failures) {
+        <p class="tally" role="status">
+          "{@requirements.size - failures} of {@requirements.size} met"
+        </p>
+      }
     </header>
     <ol reversed aria-live="polite">
       for i, requirement in reverse @requirements key requirement {
@@ -30,12 +33,15 @@ pub view Checklist() {
 }
 
 view Item(number: Int, requirement: Requirement, joke: Str) {
-  live objection = complaint(requirement, state.row)
+  live is_blind = state.verdict.is_blind()
+  live objection = if @is_blind { none } else { complaint(requirement, state.row) }
 
-  <li class.failed={@objection is not none}>
-    <span class="mark" role="img" aria-label={if @objection is none { "Met" } else { "Not met" }}>
-      <Icon name={if @objection is none { icons.check } else { icons.x }}/>
-    </span>
+  <li class.failed={@objection is not none} class.blind={@is_blind}>
+    if not @is_blind {
+      <span class="mark" role="img" aria-label={if @objection is none { "Met" } else { "Not met" }}>
+        <Icon name={if @objection is none { icons.check } else { icons.x }}/>
+      </span>
+    }
     <div>
       <p class="demand">{demand(requirement)}</p>
       <p class="notes">

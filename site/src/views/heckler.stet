@@ -32,7 +32,12 @@ fn reaction() -> (Mood, Text) {
   count = state.round.requirements.size
   match state.round.stage {
     :banked => (:beaten, "Welcome aboard. Your password expires in four seconds.")
-    :given_up => (:gloating, "Forgot your password? You never even had one.")
+    :given_up => match state.game.tries?.progress {
+      some(:arranging) => (:smug, "You're not the account holder. You'll get no hints from me.")
+      some(:missed) => (:gloating, "Nice try. This incident will be reported.")
+      some(:hacked) => (:beaten, "We take your security very seriously. Took.")
+      else => (:gloating, "Forgot your password? You never even had one.")
+    }
     :open if state.verdict.failures == 0 =>
       (if count < 4 { :friendly } else { :worried }, goad(count))
     :open if count == 1 =>

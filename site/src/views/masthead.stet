@@ -34,7 +34,7 @@ pub view Masthead() {
 view Scores() {
   <ul class="scores" aria-label="Points banked in this game">
     for seat, name in state.game.players key seat {
-      <li aria-current={seat == state.game.seat()}>
+      <li aria-current={seat == state.game.active_seat()}>
         "{name} " <strong>{state.game.total(seat).with_commas()}</strong>
       </li>
     }

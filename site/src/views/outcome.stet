@@ -1,5 +1,6 @@
 // How a round ended.
 import ../rules/solver { Search }
+import ../rules/tries { Tries }
 import ../rules/verdict { what_if }
 import ../state
 import ../words/demands { demand }
@@ -7,8 +8,14 @@ import ./tile_row { TileRow }
 
 pub view Outcome() {
   <div class="outcome" tabindex="-1" autofocus>
-    if state.verdict.search is some(search) { <GivenUp search={search}/> } else { <Banked/> }
-    if not state.game.is_over() {
+    if state.verdict.search is some(search) {
+      <GivenUp search={search}/>
+    } else if state.game.tries is some(tries) {
+      if tries.progress == :hacked { <Hacked tries={tries}/> } else { <Missed tries={tries}/> }
+    } else {
+      <Banked/>
+    }
+    if state.game.is_turn_over() and not state.game.is_over() {
       <button class="chunky pink" on.click={state.deal_next()}>
         if state.game.players.size == 1 {
           "Next form"
@@ -36,6 +43,23 @@ view Banked() {
   } else {
     <p class="what-if">"You met every requirement that it had. The form needs to lie down."</p>
   }
+}
+
+view Hacked(tries: Tries) {
+  <p class="stamp good">"Hacked"</p>
+  <p class="headline">"{state.game.name_of(tries.friend())} found an answer"</p>
+  <TileRow tiles={state.row} class="solution"/>
+}
+
+view Missed(tries: Tries) {
+  live next = tries.friend() + 1
+
+  <p class="stamp bad">"Hack failed"</p>
+  <p class="headline">"{state.game.name_of(tries.friend())} wins nothing"</p>
+  <TileRow tiles={state.row} blamed={state.verdict.blamed} class="missed-row"/>
+  <button class="chunky pink" on.click={state.attempt(:move_on)}>
+    if @next < tries.friends { "Let {state.game.name_of(@next)} try" } else { "See the verdict" }
+  </button>
 }
 
 view GivenUp(search: Search) {

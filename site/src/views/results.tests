@@ -1,5 +1,5 @@
 import test_tabs { BrowserTab, css, wait }
-import ../playing { bank_opening_pot, give_up, open_game, tap_tiles }
+import ../playing { bank_opening_pot, call_impossible, give_up, open_game, tap_tiles }
 
 with test_tabs
 
@@ -8,6 +8,9 @@ fn play_rounds(tab: BrowserTab, banks: [Bool]) {
   for i, does_bank in banks {
     if i > 0 { tab.click(css(".outcome button")) }
     if does_bank { bank_opening_pot(tab) } else { give_up(tab) }
+
+    // Any friends are wrong about an opening form, and so win nothing.
+    while tab.is_visible("It's impossible") { call_impossible(tab) }
   }
 }
 

@@ -1,5 +1,6 @@
 // The pot, and the choice between banking it and risking it.
 import ../art/coins { Coins }
+import ../rules/tries { call_prize, hack_prize }
 import ../state
 
 pub view Stakes() {
@@ -34,6 +35,37 @@ pub view Stakes() {
       <small>
         if @has_more { "Risk it for ×2 or ×3" } else { "There are none left" }
       </small>
+    </button>
+  </section>
+}
+
+// What a friend's try can win, and the choice that ends it.
+pub view Prize() {
+  live prize = hack_prize(state.round.pot).with_commas()
+
+  // Each friend gets new buttons, so that Stet drops the second half of a double click.
+  <section key={state.game.active_seat()} class="panel stakes" aria-label="The prize">
+    <div class="heap"><Coins stacks={state.round.requirements.size}/></div>
+    <div class="amount">
+      <h3>"The prize"</h3>
+      <p class="pot">{@prize}</p>
+    </div>
+    <button
+      class="chunky gold"
+      aria-label="Hack it"
+      disabled={state.row.is_empty()}
+      on.click={state.attempt(:hack)}
+    >
+      "Hack it"
+      <small>"Win {@prize} if it works"</small>
+    </button>
+    <button
+      class="chunky pink"
+      aria-label="It's impossible"
+      on.click={state.attempt(:call_impossible)}
+    >
+      "It's impossible"
+      <small>"Win {call_prize(state.round.pot).with_commas()} if it is"</small>
     </button>
   </section>
 }

@@ -1,7 +1,7 @@
 import test_tabs { css, wait }
 import ../playing {
-  covers_a_tile, draw_with, fall_behind, is_in_sight, open_deal, open_game, seven_draws, tap_tiles,
-  tiles_in, type_row,
+  call_impossible, covers_a_tile, draw_with, fall_behind, give_up, is_in_sight, open_deal,
+  open_game, seven_draws, tap_tiles, tiles_in, type_row,
 }
 
 with test_tabs
@@ -122,4 +122,19 @@ test "on a phone, the tiles and the pot are in sight while a row breaks three of
   // The phone is turned on its side.
   tab.resize(760, 390)
   expect is_in_sight(tab, ".pot", 390) and not covers_a_tile(tab, ".amount")
+}
+
+test "on a phone, the tiles and the prize are in sight in a try at eight requirements" {
+  set_time_limit(120s)
+  names: List<Text> = each(["Ann", "Bo", "Cy"], List.filled_by(6, i => "Anna Magdalen{i}"))
+  tab = open_deal(3, players: names)
+  tab.set_reduced_motion(true)
+  tab.resize(390, 760)
+  draw_with(tab, seven_draws)
+  give_up(tab)
+  for _ in 2..names.size { call_impossible(tab) }
+  type_row(tab, "cge9")
+  expect tab.texts(css(".pot")) == ["960"]
+  expect is_in_sight(tab, ".briefing, .piece, .pot", 760) and not covers_a_tile(tab, ".stakes")
+  expect not tab.overflows_horizontally(css("html"))
 }
