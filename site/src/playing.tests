@@ -107,6 +107,16 @@ pub fn bank_opening_pot(tab: BrowserTab) {
   tab.click("Bank it")
 }
 
+// Gives each player's name, biggest pot and total.
+pub fn read_vault(tab: BrowserTab) -> Text {
+  tab.click("Vault")
+  cells = tab.texts(css("dialog tbody td, dialog tbody th")).join(" ")
+  tab.click("Close")
+  cells
+}
+
+pub fn read_scores(tab: BrowserTab) -> Text { tab.texts(css(".scores li")).join(", ") }
+
 // Gives the tab another browser's save without telling it, as if it had been frozen meanwhile.
 pub fn fall_behind(tab: BrowserTab, other: BrowserTab) {
   tab.store(:unsent, "save", other.stored(:unsent, "save"), is_heard: false)

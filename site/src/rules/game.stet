@@ -15,12 +15,15 @@ pub type Players = List<Text> where 1 <= it.size <= max_players
 
 // `earlier` has what each round before this one won, in the order that they were played. `tries`
 // are the friends' at this round, once it's been given up. A save from before hacking has none.
+// `earlier_hacks` has what each seat won in the tries at earlier rounds, and is empty until the
+// turn is next passed on.
 pub type Game {
   pub readonly seed: Seed,
   pub readonly players: Players,
   earlier: List<Points> = [],
   pub readonly round: Round,
   pub readonly tries: Tries? = none,
+  earlier_hacks: List<Points> = [],
 }
   claim @earlier.size < @players.size * forms_per_game
   claim if @tries is some(tries) {
@@ -30,6 +33,9 @@ pub type Game {
   // What a round has won stays on the scoreboard.
   claim every method {
     every turn: Size { @winnings(turn) >= old @winnings(turn) }
+  }
+  claim every method {
+    every seat in 0..@players.size { @hacks(seat) >= old @hacks(seat) }
   }
 
 pub Game is Json
@@ -118,10 +124,16 @@ pub spec fn is_played(was: Game, move: Move, now: Game) -> Bool {
     and now.seed == was.seed
     and now.players == was.players
     and now.earlier == was.earlier
+    and now.earlier_hacks == was.earlier_hacks
 }
 
 pub fn Game.attempt(edit self, attempt: Attempt) {
   claim is_tried(old self, attempt, self)
+
+  // Each player scores just what this attempt has won them.
+  claim every seat in 0..@players.size {
+    @points(seat) - old @points(seat) == @prize(seat) - old @prize(seat)
+  }
 
   if edit @tries is some(tries) { tries.play(attempt, @round) }
 }
@@ -139,6 +151,7 @@ pub fn Game.deal_next(edit self) {
 
   if not @is_turn_over() or @is_last_turn() { return }
   next = Round(deal(@seed, @turn() + 1))
+  @earlier_hacks = List.filled_by(@players.size, seat => @hacks(seat))
   @earlier.push(@round.winnings())
   @round = next
   @tries = none
@@ -160,11 +173,14 @@ pub spec fn is_passed_on(was: Game, now: Game) -> Bool {
 }
 
 // A player's points in this game. The claims above say that they're just the pots that were banked
-// on that player's turns.
+// on that player's turns, and the prizes that their tries won.
 spec fn Game.points(self, seat: Size) -> Int {
   require seat < @players.size
 
-  @winnings(seat) + @winnings(seat + @players.size) + @winnings(seat + 2 * @players.size)
+  @winnings(seat)
+    + @winnings(seat + @players.size)
+    + @winnings(seat + 2 * @players.size)
+    + @hacks(seat)
 }
 
 fn Game.winnings(self, turn: Size) -> Points {
@@ -181,10 +197,32 @@ pub fn Game.scores(self, seat: Size) -> List<Points> {
   List.filled_by(forms_per_game, form => @winnings(form * @players.size + seat))
 }
 
+// What a player has won in the tries at this round.
+pub fn Game.prize(self, seat: Size) -> Points {
+  claim if seat == @seat() or @tries is none or not @is_turn_over() { result == 0 }
+  claim if @tries is some(tries) {
+    every friend in 0..tries.friends {
+      if @seat_of(friend) == seat { result == tries.prize(friend, @round.pot) }
+    }
+  }
+
+  tries = @tries else return 0
+  seats_on = if seat > @seat() { seat - @seat() } else { seat + @players.size - @seat() }
+  tries.prize(seats_on - 1, @round.pot)
+}
+
+// A pot that's been given up pays out at most half of itself in all.
+pub proof fn prizes_are_at_most_half(game: Game) {
+  claim 2 * range_list(0, game.players.size).sum(seat => game.prize(seat)) <= game.round.pot
+}
+
+// What a player has won in all of this game's tries.
+pub fn Game.hacks(self, seat: Size) -> Points { (@earlier_hacks.get(seat) else 0) + @prize(seat) }
+
 pub fn Game.total(self, seat: Size) -> Int {
   claim if seat < @players.size { result == @points(seat) }
 
-  @scores(seat).sum()
+  @scores(seat).sum() + @hacks(seat)
 }
 
 spec fn Game.is_leading(self, seat: Size) -> Bool {

@@ -48,13 +48,39 @@ fn Save.play(edit self, move: Move) {
   was_open = @game.round.stage == :open
   @game.play(move)
   if was_open and @game.round.stage == :banked {
-    edit account = @vault.get_or_insert(@game.player(), Account {})
-    account.total += @game.round.pot
-    account.best_pot = max(account.best_pot, @game.round.pot)
+    deposit(edit @vault, @game.player(), @game.round.pot)
   }
 }
 
-fn Save.attempt(edit self, attempt: Attempt) { @game.attempt(attempt) }
+fn deposit(edit vault: Map<Text, Account>, name: Str, points: Points) {
+  edit account = vault.get_or_insert(name, Account {})
+  account.total += points
+  account.best_pot = max(account.best_pot, points)
+}
+
+// What the tries at the current round have won for an account.
+spec fn prize_of(game: Game, name: Str) -> Int {
+  range_list(0, game.players.size)
+    .sum(seat => if game.players[seat] == name { game.prize(seat) } else { 0 })
+}
+
+fn Save.attempt(edit self, attempt: Attempt) {
+  claim is_tried(old @game, attempt, @game)
+
+  // Prizes are banked as soon as they're won, and tries that are over never pay again.
+  claim if old @game.is_turn_over() {
+    identical(self, old self)
+  } else {
+    every name: Text { @banked(name) - old @banked(name) == prize_of(@game, name) }
+  }
+
+  if @game.is_turn_over() { return }
+  @game.attempt(attempt)
+  for seat, name in @game.players {
+    prize = @game.prize(seat)
+    if prize > 0 { deposit(edit @vault, name, prize) }
+  }
+}
 
 fn Save.deal_next(edit self) { @game.deal_next() }
 
@@ -77,11 +103,13 @@ pub fn Save.apply(edit self, change: Change, seen: Save) -> ignorable Bool {
     }
   }
 
-  // The vault gains what a move has just won, and nothing else.
+  // The vault gains what a move or an attempt has just won, and nothing else.
   claim every name: Text {
     has_moved = change is :play(_) and name == old @game.player()
     won = @game.round.winnings() - old @game.round.winnings()
-    @banked(name) - old @banked(name) == if has_moved { won } else { 0 }
+    hacked = prize_of(@game, name) - prize_of(old @game, name)
+    @banked(name) - old @banked(name)
+      == if has_moved { won } else if change is :attempt(_) { hacked } else { 0 }
   }
 
   if seen != self { return false }

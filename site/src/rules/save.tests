@@ -1,5 +1,6 @@
 import ./dealer { Deal }
 import ./round { Round }
+import ./tries { Friends }
 
 fn after_banking() -> Save {
   var save = Save(Game(1, ["Ada", "Bo"]))
@@ -137,4 +138,23 @@ test "wherever a save is damaged, each account that's still there is kept, and n
       }
     }
   }
+}
+
+test "whatever the friends do, the vault and the scores agree, and gain at most half the pot" (
+  steps: List<(u8, u8)>,
+  friends: Friends,
+) {
+  players = List.filled_by(friends + 1, seat => "Player {seat}")
+  var save = Save(Game(1, players))
+  save.play(:give_up)
+  for (choice, at) in steps {
+    place = Attempt.place(save.game.hand().tiles[at % 7], :row(at / 7))
+    save.attempt([place, place, place, :hack, :call_impossible, :move_on][choice % 6])
+    if save.game.tries?.progress == :hacked { expect save.game.hand().row().size >= 3 }
+  }
+
+  for seat, name in players { expect save.banked(name) == save.game.total(seat) }
+  has_hacked = save.game.tries?.progress == :hacked
+  expect save.vault.values() == if has_hacked { [Account { total: 5, best_pot: 5 }] } else { [] }
+  expect save.banked("Player 0") == 0
 }

@@ -1,7 +1,7 @@
 import test_tabs { BrowserTab, css }
 import ../playing {
-  call_impossible, give_up, hack_with, open_goat_form, open_green_form, piece, tap_tiles, tiles_in,
-  type_row,
+  call_impossible, give_up, hack_with, open_goat_form, open_green_form, piece, read_scores,
+  read_vault, tap_tiles, tiles_in, type_row,
 }
 
 with test_tabs
@@ -33,9 +33,11 @@ test "one friend's row fails and is told why, and the next friend's is the answe
   expect is_trying(tab, "Cy") and tiles_in(tab, ".password") == ""
   hack_with(tab, "green goat, red E, green 2, yellow 9")
   expect tiles_in(tab, ".solution") == "green goat, red E, green 2, yellow 9"
-  expect tab.texts(css(".tally")) == ["3 of 3 met"]
+  expect tab.texts(css(".tally, .winners p")) == ["Cy wins 20 for hacking it.", "3 of 3 met"]
+  expect read_scores(tab) == "Ann 0, Bo 0, Cy 20" and read_vault(tab) == "Cy 20 20"
 
   tab.click("Pass to Bo")
+  expect read_scores(tab) == "Ann 0, Bo 0, Cy 20"
   expect tab.is_visible("Form 1 of 3") and tab.is_visible("Exchange (2 left)")
   expect tiles_in(tab, ".rack")
     == "yellow 6, green U, yellow goat, blue 1, red 2, green A, green cat"
@@ -48,6 +50,58 @@ test "a working row is shown only after the last wrong call" {
   expect is_trying(tab, "Cy") and tab.has_text(css(".briefing"), "Bo says it's impossible.")
   call_impossible(tab)
   expect tab.is_visible("This would have worked") and tab.texts(css(".tally")) == ["3 of 3 met"]
+  expect tab.texts(css(".winners p")) == ["Nobody wins anything."]
+  expect read_scores(tab) == "Ann 0, Bo 0, Cy 0" and read_vault(tab) == ""
+}
+
+test "a hack ends the tries, and is banked at once" {
+  tab = open_goat_form()
+  give_up(tab)
+  hack_with(tab, "green cat, yellow bee, green 2")
+  expect tab.texts(css(".outcome button")) == ["Pass to Bo"] and not is_trying(tab, "Cy")
+  tab.reload()
+  expect read_scores(tab) == "Ann 0, Bo 20, Cy 0" and read_vault(tab) == "Bo 20 20"
+}
+
+test "a true call is paid only once the players move on from the last failed row" {
+  tab = open_green_form()
+  give_up(tab)
+  tab.double_click("It's impossible")
+  expect is_trying(tab, "Cy") and read_scores(tab) == "Ann 0, Bo 0, Cy 0"
+  hack_with(tab, "yellow duck, green K, yellow H")
+  expect tab.texts(css(".complaint")) == ["Yours has 1 green tile."]
+  expect read_scores(tab) == "Ann 0, Bo 0, Cy 0" and not tab.is_visible("That hand was impossible")
+  tab.click("See the verdict")
+  expect tab.is_visible("That hand was impossible")
+  expect tab.has_text(css(".outcome"), "all 13,700 arrangements")
+  expect tab.texts(css(".winners p")) == ["Bo wins 4 for calling it impossible."]
+  expect read_scores(tab) == "Ann 0, Bo 4, Cy 0" and read_vault(tab) == "Bo 4 4"
+}
+
+test "five friends who all call it impossible share half the pot" {
+  tab = open_green_form(players: ["Ann", "Bo", "Cy", "Di", "Ed", "Flo"])
+  give_up(tab)
+  for name in ["Bo", "Cy", "Di", "Ed", "Flo"] {
+    expect is_trying(tab, name)
+    call_impossible(tab)
+  }
+
+  expect read_scores(tab) == "Ann 0, Bo 4, Cy 4, Di 4, Ed 4, Flo 4"
+  expect read_vault(tab) == "Bo 4 4 Cy 4 4 Di 4 4 Ed 4 4 Flo 4 4"
+  expect tab.count(css(".winners p")) == 5
+}
+
+test "a try has the tiles that were held at the give-up, and none of the exchanges" {
+  tab = open_green_form()
+  for button in ["Exchange (2 left)", "Throw away red 5", "Draw an animal"] { tab.click(button) }
+  expect tab.texts(css(".content button.minor")) == ["Clear", "Exchange (1 left)", "Give up"]
+  give_up(tab)
+  call_impossible(tab)
+  expect tiles_in(tab, ".rack").contains("green cat") and tab.count(piece("red 5")) == 0
+  expect tab.texts(css("main button.minor, main button.chunky small"))
+    == ["Clear", "Win 20 if it works", "Win 4 if it is"]
+  hack_with(tab, "green K, yellow H, green cat")
+  expect read_scores(tab) == "Ann 0, Bo 0, Cy 20"
 }
 
 // All that the page says or shows, apart from the tiles themselves.

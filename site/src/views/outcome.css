@@ -3,6 +3,8 @@ p { max-width: 34rem; margin: 0 }
 button { min-width: 14rem; margin-top: 0.4rem }
 .headline { font-size: clamp(1.3rem, 4vw, 1.8rem); font-weight: 900; line-height: 1.2 }
 
+.winners { font-weight: 800 }
+
 .stamp {
   padding: 0.1rem 0.9rem;
   border: 5px double;

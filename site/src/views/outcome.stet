@@ -15,6 +15,7 @@ pub view Outcome() {
     } else {
       <Banked/>
     }
+    if state.game.tries is some(tries) and tries.are_over() { <Winners tries={tries}/> }
     if state.game.is_turn_over() and not state.game.is_over() {
       <button class="chunky pink" on.click={state.deal_next()}>
         if state.game.players.size == 1 {
@@ -60,6 +61,18 @@ view Missed(tries: Tries) {
   <button class="chunky pink" on.click={state.attempt(:move_on)}>
     if @next < tries.friends { "Let {state.game.name_of(@next)} try" } else { "See the verdict" }
   </button>
+}
+
+view Winners(tries: Tries) {
+  live feat = if tries.progress == :hacked { "hacking it" } else { "calling it impossible" }
+  live winners = List.filled_by(tries.friends, friend => state.game.seat_of(friend)).filter(seat => state.game.prize(seat) > 0)
+
+  <div class="winners">
+    for seat in @winners {
+      <p>"{state.game.players[seat]} wins {state.game.prize(seat).with_commas()} for {@feat}."</p>
+    }
+    if @winners.is_empty() { <p>"Nobody wins anything."</p> }
+  </div>
 }
 
 view GivenUp(search: Search) {

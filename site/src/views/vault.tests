@@ -1,14 +1,7 @@
 import test_tabs { BrowserTab, css, open_tab, wait }
-import ../playing { bank_opening_pot, fall_behind, give_up, open_game, tap_tiles }
+import ../playing { bank_opening_pot, fall_behind, give_up, open_game, read_vault, tap_tiles }
 
 with test_tabs
-
-fn read_vault(tab: BrowserTab) -> Text {
-  tab.click("Vault")
-  cells = tab.texts(css("dialog tbody td, dialog tbody th")).join(" ")
-  tab.click("Close")
-  cells
-}
 
 test "the vault starts empty" {
   tab = open_tab("/")
