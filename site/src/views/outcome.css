@@ -1,4 +1,4 @@
-.outcome { display: grid; justify-items: center; gap: 0.6rem; padding: 0.8rem 0 0.4rem; outline: none; text-align: center }
+.outcome { display: grid; justify-items: center; gap: 0.6rem; padding: 0.8rem 0 0.4rem; outline: none; text-align: center; overflow-wrap: anywhere }
 p { max-width: 34rem; margin: 0 }
 button { min-width: 14rem; margin-top: 0.4rem }
 .headline { font-size: clamp(1.3rem, 4vw, 1.8rem); font-weight: 900; line-height: 1.2 }

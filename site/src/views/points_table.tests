@@ -34,3 +34,20 @@ test "every column of the results and the vault is in sight, whatever the name a
     tab.click("Close")
   }
 }
+
+test "so is every column of a game with friends, which has one for hacks" {
+  set_time_limit(120s)
+  name = each("Al", "Anna Magdalena", "W".repeat(14), "鑫".repeat(14))
+  game = json.encode(Game(1, [name, "Bo"]))
+    .replace(`"earlier":[]`, `"earlier":[POT,POT,POT,POT,POT]`)
+    .replace(`"earlier_hacks":[]`, `"earlier_hacks":[POT,POT]`)
+    .replace(`"pot":10,"stage":"open"`, `"pot":POT,"stage":"banked"`)
+  tab = open_tab("/")
+  tab.set_reduced_motion(true)
+  tab.store(:unsent, "save", `{"game": GAME}`.replace("GAME", game).replace("POT", "87480"))
+  expect tab.texts(css("tbody td:last-child")) == ["349,920", "349,920"]
+  for width in [360, 390, 560, 900, 1280] {
+    tab.resize(width, 700)
+    expect fits(tab, ".results")
+  }
+}

@@ -1,4 +1,4 @@
-// The end of a game: who won, and what everyone banked at each form.
+// The end of a game: who won, and what everyone banked at each form and by hacking.
 import fields
 import extra/data_table
 import ../rules/game { Game }
@@ -6,13 +6,20 @@ import ../state
 import ./dare { DareButton }
 import ./points_table { PointsTable }
 
-data Standing { name: Text, first: Int, second: Int, third: Int, total: Int }
+data Standing { name: Text, first: Int, second: Int, third: Int, hacks: Int, total: Int }
 pub Standing is fields.Fields
 
 fn standing(game: Game, seat: Size) -> Standing {
   [first, second, third] =
     game.scores(seat) else panic("the table has a column for each of three forms")
-  Standing { name: game.players[seat], first, second, third, total: game.total(seat) }
+  Standing {
+    name: game.players[seat],
+    first,
+    second,
+    third,
+    hacks: game.hacks(seat),
+    total: game.total(seat),
+  }
 }
 
 fn announcement(game: Game) -> Text {
@@ -33,8 +40,9 @@ pub view Results() {
     data_table.column("first", "Form 1", sortable: false, numeric: true),
     data_table.column("second", "Form 2", sortable: false, numeric: true),
     data_table.column("third", "Form 3", sortable: false, numeric: true),
+    data_table.column("hacks", "Hacks", sortable: false, numeric: true),
     data_table.column("total", "Total", numeric: true),
-  ]
+  ].filter(column => column.field != "hacks" or state.game.players.size > 1)
   live table =
     data_table.table(@standings, row => row.name, @columns, default_sort: "-total", is_paged: false)
 

@@ -1,5 +1,5 @@
 import test_tabs { BrowserTab, css, wait }
-import ../playing { bank_opening_pot, call_impossible, give_up, open_game, tap_tiles }
+import ../playing { bank_opening_pot, call_impossible, give_up, open_deal, open_game, tap_tiles }
 
 with test_tabs
 
@@ -24,7 +24,7 @@ test "the results have each form's winnings, with the winner first" {
   tab.click("Pass to Bo")
   play_rounds(tab, [true, false, true, false, true])
   expect tab.is_visible("Bo wins!")
-  expect tab.texts(css("tbody td, tbody th")).join(" ") == "Bo 10 10 10 30 Ada 20 0 0 20"
+  expect tab.texts(css("tbody td, tbody th")).join(" ") == "Bo 10 10 10 0 30 Ada 20 0 0 0 20"
   tab.click("Play again")
   expect tab.texts(css(".scores li")) == ["Ada 0", "Bo 0"] and tab.is_visible("Form 1 of 3")
 }
@@ -34,6 +34,7 @@ test "a solo game ends with its total" {
   play_rounds(tab, [true, true, false])
   expect tab.is_visible("You got away with 20 points!")
   expect tab.texts(css("tbody td, tbody th")).join(" ") == "Ada 10 10 0 20"
+  expect tab.texts(css("thead th")) == ["Player", "Form 1", "Form 2", "Form 3", "Total"]
 }
 
 test "nobody wins a game in which nothing was banked" {
@@ -60,4 +61,23 @@ test "a long name doesn't push the totals off a phone's screen" {
   wait(1s)
   total = tab.bounding_box(css("tbody td:last-child"))
   expect total.x + total.width <= 360.0
+}
+
+test "the results wait for the last try, and a hack can decide the winner" {
+  set_time_limit(120s)
+  ann = each("Ann", "W".repeat(14))
+  tab = open_deal(3, players: [ann, "Bo"])
+  tab.set_reduced_motion(true)
+  tab.resize(390, 760)
+  play_rounds(tab, [true, true, true, true, false])
+  tab.click("Pass to Bo")
+  give_up(tab)
+  expect tab.count(css(".results")) == 0
+  for _ in 0..3 { tab.click(css(".rack li:first-child .piece")) }
+  tab.click("Hack it")
+  expect tab.texts(css(".results h2")) == ["{ann} wins!"]
+  expect tab.texts(css("thead th")) == ["Player", "Form 1", "Form 2", "Form 3", "Hacks", "Total"]
+  expect tab.texts(css("tbody td, tbody th")).join(" ") == "{ann} 10 10 0 5 25 Bo 10 10 0 0 20"
+  expect tab.bounding_boxes(css("th, td")).all(cell => cell.x + cell.width <= 390.0)
+  expect not tab.overflows_horizontally(css("html"))
 }
