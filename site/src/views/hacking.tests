@@ -1,7 +1,7 @@
-import test_tabs { BrowserTab, css }
+import test_tabs { BrowserTab, css, open_tab, wait }
 import ../playing {
-  call_impossible, give_up, hack_with, open_goat_form, open_green_form, piece, read_scores,
-  read_vault, tap_tiles, tiles_in, type_row,
+  call_impossible, fall_behind, give_up, hack_with, open_deal, open_goat_form, open_green_form,
+  piece, read_scores, read_vault, tap_tiles, tiles_in, type_row,
 }
 
 with test_tabs
@@ -13,6 +13,7 @@ fn is_trying(tab: BrowserTab, name: Str) -> Bool {
 }
 
 test "one friend's row fails and is told why, and the next friend's is the answer" {
+  set_time_limit(120s)
   tab = open_goat_form()
   give_up(tab)
   expect is_trying(tab, "Bo") and tiles_in(tab, ".password") == "" and tab.is_disabled("Hack it")
@@ -44,6 +45,7 @@ test "one friend's row fails and is told why, and the next friend's is the answe
 }
 
 test "a working row is shown only after the last wrong call" {
+  set_time_limit(120s)
   tab = open_goat_form()
   give_up(tab)
   call_impossible(tab)
@@ -55,6 +57,7 @@ test "a working row is shown only after the last wrong call" {
 }
 
 test "a hack ends the tries, and is banked at once" {
+  set_time_limit(120s)
   tab = open_goat_form()
   give_up(tab)
   hack_with(tab, "green cat, yellow bee, green 2")
@@ -64,6 +67,7 @@ test "a hack ends the tries, and is banked at once" {
 }
 
 test "a true call is paid only once the players move on from the last failed row" {
+  set_time_limit(120s)
   tab = open_green_form()
   give_up(tab)
   tab.double_click("It's impossible")
@@ -79,6 +83,7 @@ test "a true call is paid only once the players move on from the last failed row
 }
 
 test "five friends who all call it impossible share half the pot" {
+  set_time_limit(120s)
   tab = open_green_form(players: ["Ann", "Bo", "Cy", "Di", "Ed", "Flo"])
   give_up(tab)
   for name in ["Bo", "Cy", "Di", "Ed", "Flo"] {
@@ -92,6 +97,7 @@ test "five friends who all call it impossible share half the pot" {
 }
 
 test "a try has the tiles that were held at the give-up, and none of the exchanges" {
+  set_time_limit(120s)
   tab = open_green_form()
   for button in ["Exchange (2 left)", "Throw away red 5", "Draw an animal"] { tab.click(button) }
   expect tab.texts(css(".content button.minor")) == ["Clear", "Exchange (1 left)", "Give up"]
@@ -113,6 +119,7 @@ fn hints(tab: BrowserTab) -> List<Text> {
 }
 
 test "until it's submitted, a good row looks just like a bad one" {
+  set_time_limit(120s)
   tab = open_goat_form()
   give_up(tab)
   type_row(tab, "gk2")
@@ -124,6 +131,7 @@ test "until it's submitted, a good row looks just like a bad one" {
 }
 
 test "a try's tiles move by tap, drag and key" {
+  set_time_limit(120s)
   tab = open_goat_form()
   give_up(tab)
   tap_tiles(tab, "red E")
@@ -134,7 +142,135 @@ test "a try's tiles move by tap, drag and key" {
 }
 
 test "a solo player sees a working row at once" {
+  set_time_limit(120s)
   tab = open_goat_form(players: ["Guest"])
   give_up(tab)
   expect tab.is_visible("This would have worked") and tab.is_visible("Next form")
+}
+
+// Ann has given up the green form, Bo has called it impossible, and Cy has laid one tile.
+fn open_last_try(browser: Str = "tab") -> BrowserTab {
+  tab = open_green_form(browser: browser)
+  give_up(tab)
+  call_impossible(tab)
+  type_row(tab, "k")
+  tab
+}
+
+test "a reload or another tab carries on from the same try, with its row and the calls" {
+  set_time_limit(120s)
+  first = open_last_try()
+  first.reload()
+  tab = if each(false, true) { open_tab("/") } else { first }
+  expect is_trying(tab, "Cy") and tiles_in(tab, ".password") == "green K"
+  expect tab.has_text(css(".briefing"), "Bo says it's impossible.")
+  call_impossible(tab)
+  expect read_scores(first) == "Ann 0, Bo 4, Cy 4"
+}
+
+test "the same call in a tab that missed it pays nothing more" {
+  set_time_limit(120s)
+  (tab, other) = (open_last_try(), open_last_try(browser: "other"))
+  call_impossible(other)
+  fall_behind(tab, other)
+  call_impossible(tab)
+  expect tab.is_visible("Another tab had moved on, so nothing was changed.")
+  expect read_scores(tab) == "Ann 0, Bo 4, Cy 4" and read_vault(tab) == "Bo 4 4 Cy 4 4"
+}
+
+test "a call in a tab that missed Bo's doesn't use up Cy's try" {
+  set_time_limit(120s)
+  tab = open_green_form()
+  give_up(tab)
+  fall_behind(tab, open_last_try(browser: "other"))
+  call_impossible(tab)
+  expect is_trying(tab, "Cy") and tiles_in(tab, ".password") == "green K"
+}
+
+test "a new game drops unfinished tries, and pays no calls" {
+  set_time_limit(120s)
+  tab = open_last_try()
+  if each(false, true) { tab.click("Hack it") }
+  tab.click("New game")
+  tab.click("Deal")
+  expect tab.is_visible("Give up") and read_vault(tab) == ""
+}
+
+test "a failed row is still on show after a reload" {
+  set_time_limit(120s)
+  tab = open_last_try()
+  tab.click("Hack it")
+  tab.reload()
+  expect tiles_in(tab, ".missed-row") == "green K" and tab.is_visible("See the verdict")
+}
+
+test "a double click, a double tap or a second Enter never uses up the next friend's try" {
+  set_time_limit(120s)
+  how = each("click", "tap", "enter")
+  tab = open_deal(1, players: ["Ann", "Bo", "Cy", "Di"])
+  tab.set_reduced_motion(true)
+  tab.resize(each(1280, 390), 760)
+  tab.click("Give up")
+  press_twice(tab, "Yes, give up", how)
+  expect is_trying(tab, "Bo")
+  press_twice(tab, "It's impossible", how)
+  expect is_trying(tab, "Cy") and tiles_in(tab, ".password") == ""
+  type_row(tab, "k")
+  press_twice(tab, "Hack it", how)
+  press_twice(tab, "Let Di try", how)
+  expect is_trying(tab, "Di") and tiles_in(tab, ".password") == ""
+  type_row(tab, "k")
+  tab.click("Hack it")
+  press_twice(tab, "See the verdict", how)
+  expect tab.is_visible("This would have worked")
+}
+
+fn press_twice(tab: BrowserTab, button: Str, how: Str) {
+  wait(1s)
+  match how {
+    "click" => tab.double_click(button)
+    "tap" => {
+      // The second tap is aimed at the place, since the button has gone by then.
+      box = tab.bounding_box(button)
+      tab.finger_down(button, 20.0, 20.0)
+      tab.finger_up()
+      page = tab.bounding_box(css("body"))
+      tab.finger_down(css("body"), box.x - page.x + 20.0, box.y - page.y + 20.0)
+      tab.finger_up()
+    }
+    else => {
+      tab.press_in(button, "enter")
+      tab.press("enter")
+    }
+  }
+
+  wait(1s)
+}
+
+// The build before hacking saved this. The goat form is open, and Guest has 10 in the vault.
+const old_save: [u8] = embed "before_hacking.json"
+
+fn open_old_save(stage: Str) -> BrowserTab {
+  tab = open_tab("/")
+  text = old_save.utf8_lossy().replace(`"stage":"open"`, `"stage":"` + stage + `"`)
+  tab.store(:unsent, "save", text, is_heard: false)
+  tab.reload()
+  tab
+}
+
+test "a form that was given up in an older save stays finished" {
+  tab = open_old_save("given_up")
+  expect tab.is_visible("This would have worked") and tab.count(css(".briefing, .winners")) == 0
+  tab.click("Pass to Bo")
+  expect tab.is_visible("Give up") and read_vault(tab) == "Guest 10 10"
+}
+
+test "a form that's open in an older save carries on, and can be hacked" {
+  tab = open_old_save("open")
+  expect tiles_in(tab, ".password") == "green cat, green goat, red E"
+  give_up(tab)
+  expect is_trying(tab, "Bo")
+  hack_with(tab, "green cat, yellow bee, green 2")
+  tab.reload()
+  expect read_vault(tab) == "Bo 20 20 Guest 10 10"
 }
