@@ -148,6 +148,13 @@ test "a solo player sees a working row at once" {
   expect tab.is_visible("This would have worked") and tab.is_visible("Next form")
 }
 
+test "How to play explains hacking" {
+  tab = open_tab("/")
+  tab.click("How to play")
+  expect tab.has_text(css("dialog"), "Hack it wins half the pot if your row works")
+  expect tab.has_text(css("dialog"), "It's impossible wins a tenth if no row does")
+}
+
 // Ann has given up the green form, Bo has called it impossible, and Cy has laid one tile.
 fn open_last_try(browser: Str = "tab") -> BrowserTab {
   tab = open_green_form(browser: browser)

@@ -19,6 +19,14 @@ pub view HelpDialog(on.close) {
         "what you've banked. The best total after three forms wins."
       </p>
       <p>
+        <strong>"Hack a friend's form."</strong>
+        " When someone gives up, everyone else gets one try with the same tiles, and no hints. "
+        <em>"Hack it"</em>
+        " wins half the pot if your row works, and ends the tries. "
+        <em>"It's impossible"</em>
+        " wins a tenth if no row does. Being wrong costs nothing."
+      </p>
+      <p>
         <strong>"You can type, too."</strong>
         " Press a tile's letter or digit, or an animal's initial, such as "
         <kbd>"G"</kbd>
