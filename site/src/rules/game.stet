@@ -2,7 +2,10 @@
 import json { Json }
 import ./dealer { deal }
 import ./hand { Hand }
+import ./requirements { are_met }
 import ./round { Move, Points, Round }
+import ./solver { is_arrangement }
+import ./tiles { Tile }
 import ./tries { Attempt, Tries, is_attempted }
 
 pub const forms_per_game = 3
@@ -35,7 +38,7 @@ pub type Game {
     every turn: Size { @winnings(turn) >= old @winnings(turn) }
   }
   claim every method {
-    every seat in 0..@players.size { @hacks(seat) >= old @hacks(seat) }
+    every seat in 0..@players.size { @prizes(seat) >= old @prizes(seat) }
   }
 
 pub Game is Json
@@ -68,6 +71,13 @@ pub fn Game.seat_of(self, friend: Size) -> Size {
   }
 
   (@seat() + 1 + friend) % @players.size
+}
+
+// The player who gave up counts as coming after the last friend.
+fn Game.friend_in(self, seat: Size) -> Size {
+  claim if seat < @players.size { result < @players.size and @seat_of(result) == seat }
+
+  if seat > @seat() { seat - @seat() - 1 } else { seat + @players.size - @seat() - 1 }
 }
 
 pub fn Game.name_of(self, friend: Size) -> Str { @players[@seat_of(friend)] }
@@ -135,7 +145,36 @@ pub fn Game.attempt(edit self, attempt: Attempt) {
     @points(seat) - old @points(seat) == @prize(seat) - old @prize(seat)
   }
 
+  // Nobody is paid but for a row of the hand that works, or for saying truly that there's none.
+  claim every seat in 0..@players.size {
+    if @prize(seat) != old @prize(seat) { has_earned_prize(self, seat) }
+  }
+
+  if @is_turn_over() { return }
   if edit @tries is some(tries) { tries.play(attempt, @round) }
+  prove every seat in 0..@players.size { @prize(seat) == 0 or has_earned_prize(self, seat) } by {
+    prize_is_earned(self, seat)
+  }
+}
+
+proof fn prize_is_earned(game: Game, seat: Size) {
+  require game.tries?.progress != :impossible or is_impossible(game.round)
+  claim game.prize(seat) == 0 or has_earned_prize(game, seat)
+}
+
+spec fn is_impossible(round: Round) -> Bool {
+  every row: List<Tile> {
+    not (is_arrangement(row, round.hand.tiles) and are_met(round.requirements, row))
+  }
+}
+
+spec fn has_earned_prize(game: Game, seat: Size) -> Bool {
+  tries = game.tries else return false
+  friend = game.friend_in(seat)
+  has_hacked = friend == tries.calls.size
+    and is_arrangement(tries.hand.row(), game.round.hand.tiles)
+    and are_met(game.round.requirements, tries.hand.row())
+  has_hacked or (tries.calls.get(friend) == true and is_impossible(game.round))
 }
 
 // The attempt goes to the tries, if there are any. It uses up no turn, and changes no deal.
@@ -180,8 +219,10 @@ spec fn Game.points(self, seat: Size) -> Int {
   @winnings(seat)
     + @winnings(seat + @players.size)
     + @winnings(seat + 2 * @players.size)
-    + @hacks(seat)
+    + @prizes(seat)
 }
+
+spec fn Game.prizes(self, seat: Size) -> Int { (@earlier_hacks.get(seat) else 0) + @prize(seat) }
 
 fn Game.winnings(self, turn: Size) -> Points {
   if turn < @turn() { @earlier[turn] } else if turn == @turn() { @round.winnings() } else { 0 }
@@ -207,8 +248,7 @@ pub fn Game.prize(self, seat: Size) -> Points {
   }
 
   tries = @tries else return 0
-  seats_on = if seat > @seat() { seat - @seat() } else { seat + @players.size - @seat() }
-  tries.prize(seats_on - 1, @round.pot)
+  tries.prize(@friend_in(seat), @round.pot)
 }
 
 // A pot that's been given up pays out at most half of itself in all.
@@ -217,7 +257,11 @@ pub proof fn prizes_are_at_most_half(game: Game) {
 }
 
 // What a player has won in all of this game's tries.
-pub fn Game.hacks(self, seat: Size) -> Points { (@earlier_hacks.get(seat) else 0) + @prize(seat) }
+pub fn Game.hacks(self, seat: Size) -> Points {
+  claim result == @prizes(seat)
+
+  (@earlier_hacks.get(seat) else 0) + @prize(seat)
+}
 
 pub fn Game.total(self, seat: Size) -> Int {
   claim if seat < @players.size { result == @points(seat) }

@@ -59,9 +59,12 @@ fn deposit(edit vault: Map<Text, Account>, name: Str, points: Points) {
 }
 
 // What the tries at the current round have won for an account.
-spec fn prize_of(game: Game, name: Str) -> Int {
-  range_list(0, game.players.size)
-    .sum(seat => if game.players[seat] == name { game.prize(seat) } else { 0 })
+spec fn prize_of(game: Game, name: Str) -> Int { prize_in_first(game.players.size, game, name) }
+
+spec fn prize_in_first(seats: Size, game: Game, name: Str) -> Int {
+  require seats <= game.players.size
+
+  range_list(0, seats).sum(seat => if game.players[seat] == name { game.prize(seat) } else { 0 })
 }
 
 fn Save.attempt(edit self, attempt: Attempt) {
@@ -77,6 +80,10 @@ fn Save.attempt(edit self, attempt: Attempt) {
   if @game.is_turn_over() { return }
   @game.attempt(attempt)
   for seat, name in @game.players {
+    invariant every payee: Text {
+      @banked(payee) == old @banked(payee) + prize_in_first(seat, @game, payee)
+    }
+
     prize = @game.prize(seat)
     if prize > 0 { deposit(edit @vault, name, prize) }
   }
@@ -139,6 +146,21 @@ pub fn a_round_pays_once(before: Save, moves: [Move]) -> Bool {
 
   round = save.game.round
   save.banked(player) - before.banked(player) == if round.stage == :banked { round.pot } else { 0 }
+}
+
+// Whatever the friends attempt, and however often, a player is paid their prize just once.
+pub fn tries_pay_once(before: Save, attempts: [Attempt], name: Str) -> Save {
+  require not before.game.is_turn_over()
+  claim result.banked(name) == before.banked(name) + prize_of(result.game, name)
+
+  var save = copy before
+  for attempt in attempts {
+    invariant save.banked(name) == before.banked(name) + prize_of(save.game, name)
+
+    save.attempt(attempt)
+  }
+
+  save
 }
 
 // Each of these reads one part of a save, whatever has happened to the parts beside it.

@@ -65,7 +65,9 @@ view Missed(tries: Tries) {
 
 view Winners(tries: Tries) {
   live feat = if tries.progress == :hacked { "hacking it" } else { "calling it impossible" }
-  live winners = List.filled_by(tries.friends, friend => state.game.seat_of(friend)).filter(seat => state.game.prize(seat) > 0)
+  live winners = List
+    .filled_by(tries.friends, friend => state.game.seat_of(friend))
+    .filter(seat => state.game.prize(seat) > 0)
 
   <div class="winners">
     for seat in @winners {
