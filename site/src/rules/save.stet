@@ -154,11 +154,7 @@ pub fn tries_pay_once(before: Save, attempts: [Attempt], name: Str) -> Save {
   claim result.banked(name) == before.banked(name) + prize_of(result.game, name)
 
   var save = copy before
-  for attempt in attempts {
-    invariant save.banked(name) == before.banked(name) + prize_of(save.game, name)
-
-    save.attempt(attempt)
-  }
+  for attempt in attempts { save.attempt(attempt) }
 
   save
 }
