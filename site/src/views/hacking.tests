@@ -96,6 +96,17 @@ test "five friends who all call it impossible share half the pot" {
   expect tab.count(css(".winners p")) == 5
 }
 
+test "a friend is told of the calls so far, which a failed row isn't one of" {
+  set_time_limit(120s)
+  tab = open_deal(1, players: ["Ann", "Bo", "Cy", "Di", "Ed"])
+  give_up(tab)
+  call_impossible(tab)
+  hack_with(tab, "green K")
+  tab.click("Let Di try")
+  call_impossible(tab)
+  expect is_trying(tab, "Ed") and tab.has_text(css(".briefing"), ". Bo and Di say it's impossible.")
+}
+
 test "a try has the tiles that were held at the give-up, and none of the exchanges" {
   set_time_limit(120s)
   tab = open_green_form()
