@@ -3,7 +3,8 @@ import widgets/dialog
 pub view HelpDialog(on.close) {
   <dialog.Dialog aria-label="How to play" on.close={on.close()}>
     <div class="stack">
-      <h2>"How to play"</h2>
+      // If the button took the focus, a short screen would open scrolled to the end.
+      <h2 tabindex="-1" autofocus>"How to play"</h2>
       <p>
         <strong>"Make a password."</strong>
         " Tap or drag some of your seven tiles into the box until every requirement is met."
