@@ -6,7 +6,8 @@ more** requirement, such as *No goat beside an even digit*, which multiplies it.
 
 Tap, drag or type the tiles. If you're stuck, exchange a tile, or give up and see whether there was
 an answer. The best total after three forms wins. Up to six friends can take turns on one device
-(**New game**), and a finished game gives you a link that dares someone to play the same deal.
+(**New game**), and try to hack any form that one of them gives up. A finished game gives you a link
+that dares someone to play the same deal.
 
     stet run --watch    # serves the page, and prints its address
     stet prove          # proves the claims
@@ -42,26 +43,46 @@ requirement gets one sentence, however many places it's broken in.
 - Proved: the row starts empty, a tile goes just where it's put while the others keep their order,
   and that's the row that's checked. A requirement gets a complaint just when the row breaks its
   definition. The tiles that a complaint blames are named in it and marked, and no innocent tile is
-  marked. If a row breaks one requirement in several places, one of them is named.
+  marked. If a row breaks one requirement in several places, one of them is named. A friend's row
+  isn't counted or marked until it's submitted, and then it's checked in the same way.
 - Only tested: the rest of the wording, and the helpers that the definitions share with the check.
   Those say what kind a tile is, and count and compare tiles, legs, colors and sums. They're tested
   against a model that reads the tiles' labels.
 
 **A hand is called impossible only after its arrangements have been checked.**
 
-- Proved: once you give up, and not before, the verdict either has a row of your tiles that meets
-  every requirement, or no row of any of those tiles, in any order, does. That's about the seven
-  tiles in hand, and not about what an unused exchange might have brought. The same goes for the
-  "Next up was" line after banking, with the next requirement added.
+- Proved: once you give up and any friends have tried without hacking it, and not before, the
+  verdict either has a row of your tiles that meets every requirement, or no row of any of those
+  tiles, in any order, does. That's about the seven tiles in hand, and not about what an unused
+  exchange might have brought. The same goes for the "Next up was" line after banking, with the next
+  requirement added.
 - Only tested: the count that the page shows, 13,700 with the empty row.
+
+**A given-up pot pays at most half of itself, once, and only for a working row or a true call.**
+
+- Proved: a submitted row wins half the pot just when it meets every requirement, and it's made of
+  the tiles that were given up. A call wins a tenth just when the tries end unhacked and no row of
+  those tiles works. The prizes add up to at most half the pot, and the player who gave up gets
+  none. Each goes into that player's total and vault as the tries end, and no run of attempts is
+  paid twice. A new game pays nothing.
+- Only tested: that a prize can be a biggest pot, the Hacks column, and who the page says won what.
+
+**Each friend gets at most one try, in order, and the answer stays hidden until the tries end.**
+
+- Proved: giving up starts the tries just when there are friends. They go in seat order from the
+  next seat, and each starts with an empty row and the tiles that were given up. An empty row can't
+  be submitted, a failed one stays until the players move on, and a hack ends the tries. No try is
+  skipped or repeated, or can exchange, draw or bank. The verdict has no answer before they end.
+- Only tested: that the page names the right friend, and that the list, the buttons and the padlock
+  give no hints. So are reloads, double presses, and saves from before hacking.
 
 **Banked points can never be lost.** The vault lives in one browser, with no backup or server, and
 the limits under "Not kept" are accepted. A total that can't be read becomes the biggest pot.
 
-- Proved of playing: no move, next round or new game lowers anyone's points in the vault. Banking
-  adds exactly the pot, to the player whose turn it is, and closes the round, so that no run of
-  moves is paid twice. A move, next round or new game that was asked for on an out-of-date save
-  changes nothing.
+- Proved of playing: no move, try, next round or new game lowers anyone's points in the vault.
+  Banking adds exactly the pot, to the player whose turn it is, and closes the round, so that no run
+  of moves is paid twice. A move, try, next round or new game that was asked for on an out-of-date
+  save changes nothing.
 - Proved of the page: no handler erases the save, or writes to storage except through `state.apply`,
   and the change which that makes loses no points. This trusts Stet's storage slot to save what it's
   given. It wouldn't notice a write added inside `state.apply` itself, after its check, which is
@@ -86,10 +107,11 @@ the limits under "Not kept" are accepted. A total that can't be read becomes the
 **Players take turns, and the highest total wins.**
 
 - Proved: turns go round the seats in order, an open round can't be skipped, and the game ends when
-  the last player has finished the third form. A total starts at 0, and gains just the pots banked
-  on that player's turns. The winners are everyone with the highest total, unless that's 0. The
-  **New game** form accepts any one to six different names and seats them in order. It never gives
-  two players one account, or a known player a second one.
+  the last player has finished the third form and any tries at it are over. A total starts at 0, and
+  gains just the pots banked on that player's turns and the prizes of their tries. The winners are
+  everyone with the highest total, unless that's 0. The **New game** form accepts any one to six
+  different names and seats them in order. It never gives two players one account, or a known player
+  a second one.
 - Only tested: which names count as the same, that blank fields are skipped, and that the form is
   given the vault's names.
 
@@ -107,6 +129,11 @@ the limits under "Not kept" are accepted. A total that can't be read becomes the
   never a third, and nothing else changes which seven tiles you hold.
 - Only tested: that the faces in a hand and its piles are all different.
 
+**No joke appears twice on a form.**
+
+- Proved: no two of a form's requirements are given the same line of small print.
+- Only tested: that a dealt form never runs out of jokes, which would leave a line blank.
+
 The proofs are about calls that return, and it's only tested that the dealer never panics. Nothing
 that the page draws is proved, and nor is which move a tap, drag or key makes. Page tests play it by
 mouse, touch and keyboard, and read back the tiles, marks, failures, pots and scores.
@@ -122,8 +149,8 @@ mouse, touch and keyboard, and read back the tiles, marks, failures, pots and sc
 - A new game's scores start at 0, and the vault keeps every point by name, whatever its capitals.
 - Tabs share one game. A press in a tab that has missed another's move does nothing but bring it up
   to date, and it says so.
-- The pot, or a try's prize, stays in sight while tiles are being arranged.
-- No joke appears twice on a form.
+- The pot, or a try's prize, stays in sight while tiles are being arranged. On a phone that's on
+  its side, just the amount does, at the top.
 - A dare repeats the hands turn by turn. Its requirements still depend on the rows that you make.
 
 ## The code
