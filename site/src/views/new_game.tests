@@ -1,5 +1,5 @@
 import test_tabs { css }
-import ../playing { bank_opening_pot, give_up, open_game, tap_tiles, tiles_in }
+import ../playing { bank_opening_pot, call_impossible, give_up, open_game, tap_tiles, tiles_in }
 
 with test_tabs
 
@@ -11,6 +11,7 @@ test "friends take turns, and each keeps their own score" {
   tab.type("Player 3", "Bo")
   tab.click("Deal")
   give_up(tab)
+  call_impossible(tab)
   tab.click("Pass to Bo")
   expect tab.texts(css(".scores [aria-current=true]")) == ["Bo 0"]
   expect tab.is_visible("Form 1 of 3") and tab.is_visible("Choose a password, Bo")
