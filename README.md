@@ -16,6 +16,27 @@ that dares someone to play the same deal.
 
 It's written in Stet, whose pages are experimental. It has only been tried in Chromium.
 
+## A question for the owner
+
+Should a rename be allowed to take a name that's in the vault, but not in this game? For now it is,
+and the two lines become one, so that a Kate who was dealt in as Kaet gets back to her old points.
+The form says so beforehand, since they can't be parted again: a later rename moves the whole line.
+
+## Changing a name
+
+Pressing a name in the scores opens a form that renames that player, at any time. The new name takes
+the old one's place at once, in the game and in the vault, and so in other tabs and later games.
+
+- A name has at most 14 characters, once the spaces around it are dropped. A longer one is refused,
+  and so is a blank one, or another player's in this game, whatever its capitals. A refusal says
+  why, keeps the form open and changes nothing. Nor does Cancel or Escape change anything.
+- A name is spelled as it's typed, so a player can change just its capitals.
+- The player's line in the vault moves to the new name, and one who has never banked gets no line.
+  If that name already has a line, whatever its capitals, the two become one, with the totals added
+  and the bigger of the biggest pots.
+- A rename changes no seat, turn, try, tile, requirement or pot, and only the chosen player gets a
+  new name. If another tab renames or unseats them while the form is open, it refuses.
+
 ## Hacking a form
 
 With two or more players, giving up holds the answer back. Each other player gets one try, in seat
