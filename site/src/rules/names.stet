@@ -1,8 +1,11 @@
-// Reads the players' names from the form that starts a game.
+// Reads the players' names from the forms that start a game and rename a player.
 import unicode
 import ./game { Players }
 
+pub const max_name_length = 14
+
 pub type NameProblem = nobody | repeated(name: Text)
+pub type RenameProblem = blank | too_long | taken(name: Text)
 
 // Blank fields are skipped. A name in `known` keeps its old spelling, so that "ada" finds the
 // points that "Ada" banked.
@@ -50,8 +53,38 @@ fn names_in(fields: [Text]) -> List<Text> {
   fields.map(field => Text(unicode.trim(field))).filter(name => not name.is_empty())
 }
 
-fn is_same(one: Str, other: Str) -> Bool { unicode.name_key(one) == unicode.name_key(other) }
+// The name keeps the capitals that were typed, so that a player can correct them.
+pub fn read_new_name(typed: Str, seat: Size, players: [Text]) -> Text {
+  claim succeeds == is_allowed(unicode.trim(typed), seat, players)
+  claim if succeeds { result == unicode.trim(typed) }
+
+  name = unicode.trim(typed)
+  if name.is_empty() { fail RenameProblem.blank }
+  if name.char_count() > max_name_length { fail RenameProblem.too_long }
+  for other, player in players {
+    if other != seat and is_same(player, name) { fail RenameProblem.taken(name) }
+  }
+
+  name
+}
+
+// A new name isn't blank, has at most 14 characters, and isn't another player's.
+pub spec fn is_allowed(name: Str, seat: Size, players: [Text]) -> Bool {
+  name != ""
+    and name.char_count() <= 14
+    and every other in 0..players.size { other == seat or not is_same(players[other], name) }
+}
+
+pub fn is_same(one: Str, other: Str) -> Bool { unicode.name_key(one) == unicode.name_key(other) }
 
 expect read_players([" ada ", "", "Bo"], ["Ada"]) == ["Ada", "Bo"]
 expect read_players(["Émile", "émile"], []) fails :repeated("émile")
 expect read_players([" "], []) fails :nobody
+
+expect read_new_name(" Dee\u{a0}", 0, ["Guest"]) == "Dee"
+expect read_new_name("Ann", 0, ["ann", "Bo"]) == "Ann"
+expect read_new_name(" {"é".repeat(14)} ", 0, ["Ann"]) == "é".repeat(14)
+expect read_new_name("a".repeat(15), 0, ["Ann"]) fails :too_long
+expect read_new_name(each("", "   ", "\u{3000}"), 0, ["Ann"]) fails :blank
+expect read_new_name(" bo ", 0, ["Ann", "Bo"]) fails :taken("bo")
+expect read_new_name("ÉMILE", 1, ["Émile", "Bo"]) fails :taken("ÉMILE")
