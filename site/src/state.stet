@@ -4,7 +4,7 @@ import widgets/toasts
 import ./rules/game { Game, Seed, max_seed }
 import ./rules/hand { Spot, hand_size }
 import ./rules/round { Move }
-import ./rules/save { Change, Save, keeps_points, read_save }
+import ./rules/save { Change, Save, loses_nothing, read_save }
 import ./rules/tiles { Tile }
 import ./rules/tries { Attempt }
 import ./rules/verdict { judge }
@@ -39,7 +39,7 @@ fn apply(change: Change) -> ignorable Bool {
     now = copy save
 
     // Save's own claim is about its methods, and wouldn't stop this from replacing the whole value.
-    prove keeps_points(was, now)
+    prove loses_nothing(was, change, now)
     is_applied
   })
 

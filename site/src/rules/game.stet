@@ -32,7 +32,8 @@ pub type Game {
   claim if @tries is some(tries) {
     tries.friends == @players.size - 1 and tries.belong_to(@round)
   }
-  claim every method { @players == old @players and @seed == old @seed }
+  claim every method { @players.size == old @players.size and @seed == old @seed }
+  claim every method except [rename] { @players == old @players }
   // What a round has won stays on the scoreboard.
   claim every method {
     every turn: Size { @winnings(turn) >= old @winnings(turn) }
@@ -209,6 +210,23 @@ pub spec fn is_passed_on(was: Game, now: Game) -> Bool {
     and now.round.is_fresh()
     and now.tries is none
     and every seat in 0..was.players.size { now.points(seat) == was.points(seat) }
+}
+
+pub fn Game.rename(edit self, seat: Size, name: Str) {
+  require seat < @players.size
+  claim is_renamed(old self, seat, name, self)
+  claim every other in 0..@players.size { @points(other) == old @points(other) }
+
+  @players[seat] = name
+}
+
+// Only the chosen player gets a new name, and no seat, turn, try, tile, requirement or pot changes.
+pub spec fn is_renamed(was: Game, seat: Size, name: Str, now: Game) -> Bool {
+  now == Game { ..was, players: now.players }
+    and now.players.size == was.players.size
+    and every other in 0..was.players.size {
+      if other == seat { now.players[other] == name } else { now.players[other] == was.players[other] }
+    }
 }
 
 // A player's points in this game. The claims above say that they're just the pots that were banked

@@ -1,7 +1,9 @@
 // All that the page keeps: the game in progress, and the vault of every point ever banked. They
 // are one value so that a pot can't be saved as banked in one and not in the other.
 import json { Json }
-import ./game { Game, is_passed_on, is_played, is_tried }
+import unicode
+import ./game { Game, is_passed_on, is_played, is_renamed, is_tried }
+import ./names { is_allowed, is_same, read_new_name }
 import ./requirements { are_met }
 import ./round { Move, Points }
 import ./tries { Attempt }
@@ -9,17 +11,35 @@ import ./tries { Attempt }
 pub data Account { total: Points = 0, best_pot: Points = 0 }
 
 // All that the page can do to a save.
-pub type Change = play(Move) | attempt(Attempt) | deal_next | start(Game) | nothing
+pub type Change =
+  | play(Move)
+  | attempt(Attempt)
+  | deal_next
+  | start(Game)
+  | rename(seat: Size, typed: Text)
+  | nothing
 
 pub type Save { pub readonly game: Game, pub readonly vault: Map<Text, Account> = Map() }
-  claim every method { keeps_points(old self, self) }
+  // Those two claim `loses_nothing`, which lets points follow a player to their new name.
+  claim every method except [rename, apply] { keeps_points(old self, self) }
 
 pub Save is Json
 
-// Banked points can never be lost.
-pub spec fn keeps_points(was: Save, now: Save) -> Bool {
+// Banked points can never be lost. Only a rename takes any from a name, and then they're all still
+// in the vault, and are the renamed player's.
+pub spec fn loses_nothing(was: Save, change: Change, now: Save) -> Bool {
+  :rename(seat, _) = change else return keeps_points(was, now)
+  now.all_points() == was.all_points() and every name: Text {
+    now.banked(name) >= was.banked(name)
+      or (now.game.players.get(seat) is some(heir) and now.banked(heir) >= was.banked(name))
+  }
+}
+
+spec fn keeps_points(was: Save, now: Save) -> Bool {
   every name: Text { now.banked(name) >= was.banked(name) }
 }
+
+spec fn Save.all_points(self) -> Int { @vault.values().sum(account => account.total) }
 
 pub fn Save.new(take game: Game) -> Save { Save { game } }
 
@@ -93,9 +113,80 @@ fn Save.deal_next(edit self) { @game.deal_next() }
 
 fn Save.start(edit self, take game: Game) { @game = game }
 
+// A name that isn't allowed changes nothing.
+fn Save.rename(edit self, seat: Size, typed: Text) {
+  claim follows_rename(old self, seat, unicode.trim(typed), self)
+  claim loses_nothing(old self, :rename(seat, typed), self)
+
+  // Nobody else at the table gains or loses a point, unless they already shared the old name.
+  claim every player in old @game.players {
+    player == old @game.players.get(seat) or @vault.get(player) == (old @vault).get(player)
+  }
+
+  if seat >= @game.players.size { return }
+  name = read_new_name(typed, seat, @game.players) catch _ { return }
+  @vault = with_line_moved(@vault, @game.players[seat], name)
+  @game.rename(seat, name)
+}
+
+spec fn follows_rename(was: Save, seat: Size, name: Str, now: Save) -> Bool {
+  if seat >= was.game.players.size or not is_allowed(name, seat, was.game.players) {
+    return identical(now, was)
+  }
+
+  is_renamed(was.game, seat, name, now.game)
+    and is_line_moved(was.vault, was.game.players[seat], name, now.vault)
+}
+
+// The old name's line and any that the new name has, in whatever capitals, become one line under
+// the new name, with all of their points and the biggest of their pots. No other line changes.
+spec fn is_line_moved(
+  was: Map<Text, Account>,
+  from: Str,
+  to: Str,
+  now: Map<Text, Account>,
+) -> Bool {
+  are_others_right = every name: Text {
+    name == to or now.get(name) == if is_joined(name, from, to) { none } else { was.get(name) }
+  }
+
+  are_others_right
+    and now.values().sum(account => account.total) == was.values().sum(account => account.total)
+    and (every name, account in was {
+      if is_joined(name, from, to) {
+        now.get(to) is some(line)
+          and line.total >= account.total
+          and line.best_pot >= account.best_pot
+      }
+    })
+    and if now.get(to) is some(line) {
+      any name, account in was {
+        is_joined(name, from, to) and account.best_pot == line.best_pot
+      }
+    }
+}
+
+spec fn is_joined(name: Str, from: Str, to: Str) -> Bool { name == from or is_same(name, to) }
+
+// The vault is rebuilt in order, so that a line keeps its place among those that it ties with.
+fn with_line_moved(vault: Map<Text, Account>, from: Str, to: Str) -> Map<Text, Account> {
+  claim is_line_moved(vault, from, to, result)
+
+  var moved = Map<Text, Account>()
+  for name, account in vault {
+    owner: Str = if name == from or is_same(name, to) { to } else { name }
+    edit line = moved.get_or_insert(owner, Account {})
+    line.total += account.total
+    line.best_pot = max(line.best_pot, account.best_pot)
+  }
+
+  moved
+}
+
 // `seen` is the save that was on show when the player asked. Returns false if that was out of date.
 pub fn Save.apply(edit self, change: Change, seen: Save) -> ignorable Bool {
   claim result == (seen == old self)
+  claim loses_nothing(old self, change, self)
 
   // Nothing is done to a save that another tab has changed since this one drew it.
   claim if seen != old self { identical(self, old self) }
@@ -106,17 +197,20 @@ pub fn Save.apply(edit self, change: Change, seen: Save) -> ignorable Bool {
       :attempt(attempt) => is_tried(old @game, attempt, @game)
       :deal_next => is_passed_on(old @game, @game)
       :start(game) => @game == game
+      :rename(seat, typed) => follows_rename(old self, seat, unicode.trim(typed), self)
       :nothing => identical(self, old self)
     }
   }
 
-  // The vault gains what a move or an attempt has just won, and nothing else.
-  claim every name: Text {
-    has_moved = change is :play(_) and name == old @game.player()
-    won = @game.round.winnings() - old @game.round.winnings()
-    hacked = prize_of(@game, name) - prize_of(old @game, name)
-    @banked(name) - old @banked(name)
-      == if has_moved { won } else if change is :attempt(_) { hacked } else { 0 }
+  // Renames aside, a name gains what a move or an attempt has just won, and nothing else.
+  claim if change is not :rename(_, _) {
+    every name: Text {
+      has_moved = change is :play(_) and name == old @game.player()
+      won = @game.round.winnings() - old @game.round.winnings()
+      hacked = prize_of(@game, name) - prize_of(old @game, name)
+      @banked(name) - old @banked(name)
+        == if has_moved { won } else if change is :attempt(_) { hacked } else { 0 }
+    }
   }
 
   if seen != self { return false }
@@ -125,6 +219,7 @@ pub fn Save.apply(edit self, change: Change, seen: Save) -> ignorable Bool {
     :attempt(attempt) => @attempt(attempt)
     :deal_next => @deal_next()
     :start(game) => @start(game)
+    :rename(seat, typed) => @rename(seat, typed)
     :nothing => {}
   }
 

@@ -158,3 +158,58 @@ test "whatever the friends do, the vault and the scores agree, and gain at most 
   expect save.vault.values() == if has_hacked { [Account { total: 5, best_pot: 5 }] } else { [] }
   expect save.banked("Player 0") == 0
 }
+
+type Line = (Text, Int, Int)
+
+// Renames the first of two players, and gives each line's name, biggest pot and total.
+fn lines_after_rename(lines: [Line], typed: Text) -> List<Line> {
+  var save = Save(Game(1, ["Kaet", "Bo"]))
+  for (name, best_pot, total) in lines { save.vault[name] = Account { total, best_pot } }
+  save.rename(0, typed)
+  save.vault.map((name, account) => (name, Int(account.best_pot), Int(account.total)))
+}
+
+test "a rename moves the player's line, which keeps its place, and makes none from nothing" {
+  typed = each("Kate", "KAET", "Kaet")
+  expect lines_after_rename([("Kaet", 20, 30), ("Bo", 10, 30), ("Cy", 5, 5)], typed)
+    == [(typed, 20, 30), ("Bo", 10, 30), ("Cy", 5, 5)]
+  expect lines_after_rename([("Bo", 10, 30)], typed) == [("Bo", 10, 30)]
+}
+
+test "a name that's already in the vault, whatever its capitals, ends up with one line" {
+  known = each("Kate", "KATE")
+  expect lines_after_rename([("Kaet", 20, 30), (known, 80, 100)], "Kate") == [("Kate", 80, 130)]
+  expect lines_after_rename([(known, 10, 100), ("Kaet", 20, 30)], "Kate") == [("Kate", 20, 130)]
+  expect lines_after_rename([(known, 80, 100)], "Kate") == [("Kate", 80, 100)]
+}
+
+test "a rename that's refused, or is for an empty seat, changes nothing" {
+  (seat, typed) = each((0, " "), (0, "bo"), (1, "ADA"), (0, "a".repeat(15)), (2, "Cy"))
+  var save = after_banking()
+  save.rename(seat, typed)
+  expect save == after_banking()
+}
+
+test "however players are renamed as they play, each one's line has just what they've scored" (
+  steps: List<(u8, u8)>,
+) {
+  names: List<Text> = ["Ada", "ADA", " ada", "Bo", "bo", "Cy", "Di", "Émile", "émile", ""]
+  var save = Save(Game(1, ["Ada", "Bo", "Cy"]))
+  for (choice, at) in steps {
+    match choice % 4 {
+      0 => {
+        for tile in copy save.game.round.hand.tiles[..3] { save.play(:place(tile, :row(0))) }
+        save.play(if at % 2 == 0 { :bank } else { :give_up })
+      }
+      1 => {
+        for tile in copy save.game.hand().tiles[..3] { save.attempt(:place(tile, :row(0))) }
+        save.attempt(:hack)
+        save.deal_next()
+      }
+      else => save.rename(at % 3, names[at % 10])
+    }
+
+    for seat, name in save.game.players { expect save.banked(name) == save.game.total(seat) }
+    expect save.vault.all((name, account) => save.game.players.has(name) and account.total > 0)
+  }
+}
