@@ -95,6 +95,9 @@ test "a double click on a button does just what a single one does" {
     ["How to play", "Got it"],
     ["Vault", "Close"],
     ["New game", "Deal"],
+    ["Rename Ada"],
+    ["Rename Ada", "Rename"],
+    ["Rename Ada", "Cancel"],
   )
 
   expect after_pressing(buttons, width, is_double: true)

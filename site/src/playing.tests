@@ -107,6 +107,12 @@ pub fn bank_opening_pot(tab: BrowserTab) {
   tab.click("Bank it")
 }
 
+pub fn rename(tab: BrowserTab, name: Str, typed: Str) {
+  tab.click("Rename {name}")
+  tab.type("New name", typed)
+  tab.click("Rename")
+}
+
 // Gives each player's name, biggest pot and total.
 pub fn read_vault(tab: BrowserTab) -> Text {
   tab.click("Vault")

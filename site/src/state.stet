@@ -83,3 +83,5 @@ pub fn clear_row() {
 pub fn deal_next() -> ignorable Bool { apply(:deal_next) }
 
 pub fn start(new_game: Game) -> ignorable Bool { apply(:start(new_game)) }
+
+pub fn rename(seat: Size, typed: Str) -> ignorable Bool { apply(:rename(seat, typed)) }

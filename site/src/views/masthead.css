@@ -16,8 +16,9 @@ nav { display: flex; flex-wrap: wrap; gap: 0.4rem }
 .scores { display: flex; flex: 1 1 auto; flex-wrap: wrap; gap: 0.4rem; margin: 0; padding: 0; list-style: none }
 
 li {
+  position: relative;
   margin: 0;
-  padding: 0.15rem 0.75rem;
+  padding: 0.15rem 0.6rem 0.15rem 0.5rem;
   border: 2px solid transparent;
   border-radius: 1rem;
   background: var(--dark-desk);
@@ -25,6 +26,14 @@ li {
 }
 
 li[aria-current="true"] { border-color: var(--gold); color: white }
+li:hover { background: var(--ink); color: white }
+li:has(:focus-visible) { outline: 2px solid white; outline-offset: 1px }
+li button { display: inline; outline: none; text-decoration: underline dotted; text-underline-offset: 0.2em }
+li button :global(svg) { display: inline; width: 0.85em; height: 0.85em; margin-right: 0.25em; vertical-align: -0.08em }
+
+/* A short name is hard to hit with a finger, so a press anywhere on its pill counts. */
+li button::after { content: ""; position: absolute; inset: -4px }
+
 strong { color: var(--gold); font-weight: 900 }
 
 @media (max-width: 34rem) {

@@ -3,16 +3,17 @@ import icons { Icon }
 import ../state
 import ./help { HelpDialog }
 import ./new_game { NewGameDialog }
+import ./rename { RenameDialog }
 import ./vault { VaultDialog }
 
-type Popup = closed | help | vault | new_game
+type Popup = closed | help | vault | new_game | rename(seat: Size, name: Text)
 
 pub view Masthead() {
   var popup = Popup.closed
 
   <header>
     <h1>"One More " <em>"Silly"</em> " Requirement"</h1>
-    <Scores/>
+    <Scores on.choose={@popup = :rename(value, state.game.players[value])}/>
     <nav aria-label="Game">
       <button class="minor" on.click={@popup = :help}>
         <Icon name={icons.book_open}/>"How to play"
@@ -27,15 +28,19 @@ pub view Masthead() {
     :help => <HelpDialog on.close={@popup = :closed}/>
     :vault => <VaultDialog on.close={@popup = :closed}/>
     :new_game => <NewGameDialog on.close={@popup = :closed}/>
+    :rename(seat, name) => <RenameDialog seat={seat} name={name} on.close={@popup = :closed}/>
     :closed => {}
   }
 }
 
-view Scores() {
+view Scores(on.choose: Size) {
   <ul class="scores" aria-label="Points banked in this game">
     for seat, name in state.game.players key seat {
       <li aria-current={seat == state.game.active_seat()}>
-        "{name} " <strong>{state.game.total(seat).with_commas()}</strong>
+        <button class="plain" aria-label="Rename {name}" on.click={on.choose(seat)}>
+          <Icon name={icons.pencil}/>{name}
+        </button>
+        " " <strong>{state.game.total(seat).with_commas()}</strong>
       </li>
     }
   </ul>

@@ -2,8 +2,10 @@
 import icons { Icon }
 import widgets/dialog
 import ../rules/game { Game, max_players }
-import ../rules/names { read_players }
+import ../rules/names { max_name_length, read_players }
 import ../state
+
+pub fn already_taken(name: Str) -> Text { "Sorry, the username “{name}” is already taken." }
 
 pub view NewGameDialog(on.close) {
   var names: List<Text> = state.game.players
@@ -13,7 +15,7 @@ pub view NewGameDialog(on.close) {
     players = read_players(@names, state.vault.keys()) catch found {
       @problem = match found {
         :nobody => "Somebody has to play. That's our only requirement."
-        :repeated(name) => "Sorry, the username “{name}” is already taken."
+        :repeated(name) => already_taken(name)
       }
 
       return
@@ -33,7 +35,7 @@ pub view NewGameDialog(on.close) {
         <input
           aria-label="Player {i + 1}"
           placeholder="A name, or leave it blank"
-          maxlength="14"
+          maxlength={max_name_length}
           autocomplete="off"
           autofocus={i == @names.size - 1}
           value={edit @names[i]}

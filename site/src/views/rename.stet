@@ -1,0 +1,44 @@
+// The form that changes one player's name.
+import browser
+import widgets/dialog
+import ../rules/names { max_name_length, read_new_name }
+import ../state
+import ./new_game { already_taken }
+
+pub view RenameDialog(seat: Size, name: Str, on.close) {
+  var typed: Text = name
+  var problem = ""
+
+  fn rename() {
+    _ = read_new_name(@typed, seat, state.game.players) catch found {
+      @problem = match found {
+        :blank => "A name can't be blank. Even we draw the line somewhere."
+        :too_long => "A name can have at most {max_name_length} characters."
+        :taken(wanted) => already_taken(wanted)
+      }
+
+      return
+    }
+
+    if state.rename(seat, @typed) { on.close() }
+  }
+
+  <dialog.Dialog aria-label="Rename a player" on.close={on.close()}>
+    <form on.submit={rename()}>
+      <h2>"Rename {name}"</h2>
+      // There's no maxlength, which would count the spaces around a name and cut off its end.
+      <input
+        aria-label="New name"
+        autocomplete="off"
+        autofocus
+        value={edit @typed}
+        on.mount={element.select()}
+      />
+      if not @problem.is_empty() { <p class="danger" role="alert">{@problem}</p> }
+      <footer>
+        <button type="button" on.click={on.close()}>"Cancel"</button>
+        <button class="primary">"Rename"</button>
+      </footer>
+    </form>
+  </dialog.Dialog>
+}

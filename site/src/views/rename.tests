@@ -1,0 +1,142 @@
+import test_tabs { css, open_tab }
+import ../playing {
+  bank_opening_pot, call_impossible, draw_with, give_up, hack_with, is_in_sight, open_deal,
+  open_goat_form, read_scores, read_vault, rename, tap_tiles, tiles_in,
+}
+
+with test_tabs
+
+test "a guest who takes a name keeps their points, and banks under it from then on" {
+  set_time_limit(120s)
+  tab = open_deal(3, players: ["Guest"])
+  bank_opening_pot(tab)
+  rename(tab, "Guest", " Dee ")
+  expect read_scores(tab) == "Dee 10" and read_vault(tab) == "Dee 10 10"
+  tab.click("Next form")
+  expect tab.is_visible("Choose a password, Dee")
+  bank_opening_pot(tab)
+  tab.reload()
+  expect read_vault(tab) == "Dee 10 20"
+}
+
+test "a name can be typed over with just the keyboard, and the round is left as it was" {
+  set_time_limit(120s)
+  tab = open_deal(3, players: ["Kaet", "Bo"])
+  draw_with(tab, "cgb")
+  (demands, rack) = (tab.texts(css(".demand")), tiles_in(tab, ".rack"))
+  for _ in 0..40 {
+    if not tab.is_focused("Rename Kaet") { tab.press("shift+tab") }
+  }
+
+  tab.press(each("enter", "space"))
+  expect tab.value("New name") == "Kaet"
+
+  // K and E are also the keys of two of her tiles.
+  for key in ["shift+k", "a", "t", "e", "enter"] { tab.press(key) }
+  expect tab.count(css("dialog")) == 0 and tab.is_focused("Rename Kate")
+  expect tab.is_visible("Choose a password, Kate")
+  expect tab.texts(css(".scores [aria-current=true]")) == ["Kate 0"]
+  expect tiles_in(tab, ".password") == "green cat, green goat, yellow bee"
+  expect tiles_in(tab, ".rack") == rack and tab.texts(css(".demand")) == demands
+  expect demands.size == 2 and tab.texts(css(".pot")) == ["20"]
+  expect tab.is_visible("Exchange (2 left)") and read_vault(tab) == ""
+}
+
+test "friends can be renamed in the middle of a try" {
+  set_time_limit(120s)
+  tab = open_goat_form()
+  give_up(tab)
+  call_impossible(tab)
+  tap_tiles(tab, "green cat")
+  rename(tab, "Bo", "Bob")
+  rename(tab, "Cy", "Cyd")
+  expect tab.is_visible("Cyd's try.") and tab.has_text(css(".briefing"), "Bob says it's impossible")
+  expect tiles_in(tab, ".password") == "green cat"
+  hack_with(tab, "yellow bee, green 2")
+  expect tab.is_visible("Cyd wins 20 for hacking it.") and tab.is_visible("Pass to Bob")
+  expect read_vault(tab) == "Cyd 20 20"
+
+  // A prize that has been paid goes with the name, and isn't paid again.
+  rename(tab, "Cyd", "Sid")
+  expect tab.is_visible("Sid found an answer") and tab.is_visible("Sid wins 20 for hacking it.")
+  expect read_scores(tab) == "Ann 0, Bob 0, Sid 20" and read_vault(tab) == "Sid 20 20"
+}
+
+test "a refusal says why and keeps the form open, and neither it nor leaving changes anything" {
+  set_time_limit(120s)
+  tab = open_deal(3, players: ["Ann", "Bo"])
+  saved = tab.stored(:unsent, "save")
+  tab.click("Rename Ann")
+  for (typed, reason) in [
+    ("   ", "A name can't be blank. Even we draw the line somewhere."),
+    ("bo", "Sorry, the username “bo” is already taken."),
+    ("Anna Magdalenas", "A name can have at most 14 characters."),
+  ] {
+    tab.type("New name", typed)
+    tab.click("Rename")
+    expect tab.texts(css("dialog [role=alert]")) == [reason]
+  }
+
+  tab.type("New name", "Annie")
+  if each(false, true) { tab.click("Cancel") } else { tab.press("escape") }
+  expect tab.count(css("dialog")) == 0 and read_scores(tab) == "Ann 0, Bo 0"
+  expect tab.stored(:unsent, "save") == saved
+
+  tab.click("Rename Bo")
+  expect tab.value("New name") == "Bo" and tab.count(css("dialog [role=alert]")) == 0
+  tab.type("New name", " Anna Magdalena ")
+  tab.click("Rename")
+  expect read_scores(tab) == "Ann 0, Anna Magdalena 0"
+}
+
+test "a player can change just their capitals, and other tabs show it" {
+  set_time_limit(120s)
+  tab = open_deal(3, players: ["ann"])
+  bank_opening_pot(tab)
+  already_open = open_tab("/")
+  rename(tab, "ann", "Ann")
+  for each_tab in [tab, already_open, open_tab("/")] {
+    expect read_scores(each_tab) == "Ann 10" and read_vault(each_tab) == "Ann 10 10"
+  }
+}
+
+test "a rename at the results shows in them, and in the next game or a dare" {
+  set_time_limit(120s)
+  tab = open_deal(3, players: ["Ann", "Bo"])
+  tab.visit("/?deal=12")
+  for turn in 0..6 {
+    bank_opening_pot(tab)
+    if turn < 5 { tab.click(css(".outcome button")) }
+  }
+
+  expect tab.is_visible("Ann and Bo tie!")
+  rename(tab, "Bo", "Bob")
+  expect tab.is_visible("Ann and Bob tie!")
+  expect tab.texts(css(".results tbody td, .results tbody th")).join(" ")
+    == "Ann 10 10 10 0 30 Bob 10 10 10 0 30"
+  expect read_vault(tab) == "Ann 10 30 Bob 10 30"
+  tab.click(each("Play again", "Take the dare"))
+  expect read_scores(tab) == "Ann 0, Bob 0"
+}
+
+test "on a phone, each of six long names can be tapped, and the form fits" {
+  set_time_limit(120s)
+  stem = each("Wilhelminaaaa", "W".repeat(13))
+  names = List.filled_by(6, i => stem + "ABCDEF"[i..i + 1])
+  tab = open_deal(3, players: names)
+  tab.set_reduced_motion(true)
+  tab.resize(390, 760)
+  expect is_in_sight(tab, ".scores li", 760) and not tab.overflows_horizontally(css("html"))
+  for seat, name in names {
+    tab.tap("Rename {name}")
+    expect tab.value("New name") == name
+    tab.type("New name", names[(seat + 1) % 6])
+    tab.tap("Rename")
+    expect tab.has_text(css("dialog"), "is already taken.")
+    form = tab.bounding_box(css("dialog"))
+    expect form.x >= 0.0 and form.x + form.width <= 390.0 and is_in_sight(tab, "dialog", 760)
+    expect not tab.overflows_horizontally(css("dialog"))
+    expect not tab.overflows_horizontally(css("html"))
+    tab.tap("Cancel")
+  }
+}
