@@ -64,6 +64,7 @@ test "whatever is pressed in an old tab, the newer save is left as it is, and th
     ([], ["Exchange (2 left)", "Throw away red goat", "Draw a digit"]),
     ([], ["New game", "Deal"]),
     ([], ["Take the dare"]),
+    ([], ["Rename Ada", "Rename"]),
     (ended, ["Next form"]),
     (finished, ["Play again"]),
   )

@@ -10,6 +10,12 @@ pub view RenameDialog(seat: Size, name: Str, on.close) {
   var problem = ""
 
   fn rename() {
+    // Somebody else may have this seat by now, or nobody may.
+    if state.game.players.get(seat) != name {
+      @problem = "Another tab has changed who's playing, so nobody was renamed."
+      return
+    }
+
     _ = read_new_name(@typed, seat, state.game.players) catch found {
       @problem = match found {
         :blank => "A name can't be blank. Even we draw the line somewhere."
