@@ -1,13 +1,17 @@
 // The form that changes one player's name.
 import browser
 import widgets/dialog
-import ../rules/names { max_name_length, read_new_name }
+import ../rules/names { is_same, max_name_length, read_new_name }
 import ../state
 import ./new_game { already_taken }
 
 pub view RenameDialog(seat: Size, name: Str, on.close) {
   var typed: Text = name
   var problem = ""
+
+  // Two lines of the vault can't be parted once they're joined, so the form warns of it.
+  live namesake = state.vault.keys()
+    .first_where(known => { is_same(known, @typed) and not state.game.players.has(known) })
 
   fn rename() {
     // Somebody else may have this seat by now, or nobody may.
@@ -40,6 +44,11 @@ pub view RenameDialog(seat: Size, name: Str, on.close) {
         value={edit @typed}
         on.mount={element.select()}
       />
+      if @namesake is some(known) {
+        <p role="status">
+          "{known} is already in the vault. Taking that name joins its points to yours for good."
+        </p>
+      }
       if not @problem.is_empty() { <p class="danger" role="alert">{@problem}</p> }
       <footer>
         <button type="button" on.click={on.close()}>"Cancel"</button>

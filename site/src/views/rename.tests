@@ -180,3 +180,26 @@ test "a tab that missed a rename doesn't bring the old name back to the vault" {
   tab.click("Bank it")
   expect read_vault(tab) == "Annie 10 10"
 }
+
+test "a mistyped player who takes back a name from an earlier game is warned, and keeps both lots" {
+  set_time_limit(120s)
+  tab = open_deal(3, players: ["Kate"])
+  draw_with(tab, "cgb")
+  tab.click("Clear")
+  tap_tiles(tab, "green cat, green goat, red E")
+  tab.click("Bank it")
+  tab.click("New game")
+  tab.type("Player 1", "Kaet")
+  tab.click("Deal")
+  bank_opening_pot(tab)
+  expect read_vault(tab) == "Kate 20 20 Kaet 10 10"
+
+  tab.click("Rename Kaet")
+  expect tab.count(css("dialog [role=status]")) == 0
+  tab.type("New name", " KATE")
+  expect tab.texts(css("dialog [role=status]"))
+    == ["Kate is already in the vault. Taking that name joins its points to yours for good."]
+  tab.click("Rename")
+  tab.reload()
+  expect read_scores(tab) == "KATE 10" and read_vault(tab) == "KATE 20 30"
+}
