@@ -225,7 +225,11 @@ pub spec fn is_renamed(was: Game, seat: Size, name: Str, now: Game) -> Bool {
   now == Game { ..was, players: now.players }
     and now.players.size == was.players.size
     and every other in 0..was.players.size {
-      if other == seat { now.players[other] == name } else { now.players[other] == was.players[other] }
+      if other == seat {
+        now.players[other] == name
+      } else {
+        now.players[other] == was.players[other]
+      }
     }
 }
 

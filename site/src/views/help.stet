@@ -35,6 +35,10 @@ pub view HelpDialog(on.close) {
         <kbd>"Backspace"</kbd>
         " takes one back."
       </p>
+      <p>
+        <strong>"To rename a player,"</strong>
+        " press their name in the scores at the top."
+      </p>
       <button class="primary" on.click={on.close()}>"Got it"</button>
     </div>
   </dialog.Dialog>

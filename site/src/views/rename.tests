@@ -203,3 +203,9 @@ test "a mistyped player who takes back a name from an earlier game is warned, an
   tab.reload()
   expect read_scores(tab) == "KATE 10" and read_vault(tab) == "KATE 20 30"
 }
+
+test "How to play mentions renaming" {
+  tab = open_tab("/")
+  tab.click("How to play")
+  expect tab.is_visible("To rename a player, press their name in the scores at the top.")
+}
