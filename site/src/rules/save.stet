@@ -29,7 +29,7 @@ pub Save is Json
 // in the vault, and are the renamed player's.
 pub spec fn loses_nothing(was: Save, change: Change, now: Save) -> Bool {
   :rename(seat, _) = change else return keeps_points(was, now)
-  now.all_points() == was.all_points() and every name: Text {
+  all_points(now.vault) == all_points(was.vault) and every name: Text {
     now.banked(name) >= was.banked(name)
       or (now.game.players.get(seat) is some(heir) and now.banked(heir) >= was.banked(name))
   }
@@ -39,7 +39,9 @@ spec fn keeps_points(was: Save, now: Save) -> Bool {
   every name: Text { now.banked(name) >= was.banked(name) }
 }
 
-spec fn Save.all_points(self) -> Int { @vault.values().sum(account => account.total) }
+spec fn all_points(vault: Map<Text, Account>) -> Int {
+  vault.values().sum(account => account.total)
+}
 
 pub fn Save.new(take game: Game) -> Save { Save { game } }
 
@@ -151,7 +153,7 @@ spec fn is_line_moved(
   }
 
   are_others_right
-    and now.values().sum(account => account.total) == was.values().sum(account => account.total)
+    and all_points(now) == all_points(was)
     and (every name, account in was {
       if is_joined(name, from, to) {
         now.get(to) is some(line)
@@ -171,6 +173,9 @@ spec fn is_joined(name: Str, from: Str, to: Str) -> Bool { name == from or is_sa
 // The vault is rebuilt in order, so that a line keeps its place among those that it ties with.
 fn with_line_moved(vault: Map<Text, Account>, from: Str, to: Str) -> Map<Text, Account> {
   claim is_line_moved(vault, from, to, result)
+
+  // A caller's proof can only use the comparisons of names that are known to have returned.
+  claim every name, _ in vault { name == from or is_same(name, to) returns _ }
 
   var moved = Map<Text, Account>()
   for name, account in vault {
