@@ -27,9 +27,10 @@ The form says so beforehand, since they can't be parted again: a later rename mo
 Pressing a name in the scores opens a form that renames that player, at any time. The new name takes
 the old one's place at once, in the game and in the vault, and so in other tabs and later games.
 
-- A name has at most 14 characters, once the spaces around it are dropped. A longer one is refused,
-  and so is a blank one, or another player's in this game, whatever its capitals. A refusal says
-  why, keeps the form open and changes nothing. Nor does Cancel or Escape change anything.
+- A name has at most 14 characters (Unicode code points), once the spaces around it are dropped. A
+  longer one is refused, and so is a blank one, or another player's in this game, whatever its
+  capitals. A refusal says why and keeps the form open. It changes nothing, and nor do Cancel and
+  Escape.
 - A name is spelled as it's typed, so a player can change just its capitals.
 - The player's line in the vault moves to the new name, and one who has never banked gets no line.
   If that name already has a line, whatever its capitals, the two become one, with the totals added
@@ -102,8 +103,9 @@ the limits under "Not kept" are accepted. A total that can't be read becomes the
 
 - Proved of playing: no move, try, next round or new game lowers anyone's points in the vault.
   Banking adds exactly the pot, to the player whose turn it is, and closes the round, so that no run
-  of moves is paid twice. A move, try, next round or new game that was asked for on an out-of-date
-  save changes nothing.
+  of moves is paid twice. A rename leaves the vault's sum as it was, and any points that it takes
+  from a name go to the renamed player. A move, try, next round, new game or rename that was asked
+  for on an out-of-date save changes nothing.
 - Proved of the page: no handler erases the save, or writes to storage except through `state.apply`,
   and the change which that makes loses no points. This trusts Stet's storage slot to save what it's
   given. It wouldn't notice a write added inside `state.apply` itself, after its check, which is
@@ -135,6 +137,17 @@ the limits under "Not kept" are accepted. A total that can't be read becomes the
   a second one.
 - Only tested: which names count as the same, that blank fields are skipped, and that the form is
   given the vault's names.
+
+**A rename changes one player's name, and no seat, turn, try, tile, requirement or pot.**
+
+- Proved: a name is accepted just when, without the spaces around it, it isn't blank, has at most 14
+  characters and isn't another player's. One that's refused changes nothing. Otherwise the chosen
+  seat gets it, and the rest of the game and every score stay as they were. In the vault, the old
+  name's line and any that the new name has become one, with all of their points and the biggest of
+  their pots. If neither has a line, none is made, and no other line changes.
+- Only tested: which names count as the same, that the form passes on the seat that was pressed, and
+  that it refuses once another tab has changed who's there. So are its words, its warning, Cancel
+  and Escape, and that the page shows the new name everywhere.
 
 **You can bank or draw only while the row meets every requirement.**
 
