@@ -1,5 +1,5 @@
 header { display: flex; flex-wrap: wrap; align-items: end; gap: 0.4rem }
-h3 { flex: 1; white-space: nowrap }
+h3 { flex: auto }
 
 .tray { position: relative; border: var(--outline); border-radius: 16px }
 .password { margin-bottom: 0.6vw; background: white; box-shadow: inset 0 4px 0 #221a3d14 }

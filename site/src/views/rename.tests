@@ -141,6 +141,14 @@ test "on a phone, each of six long names can be tapped, and the form fits" {
   }
 }
 
+test "a name of 14 emoji, which are wider than any letter, doesn't make a phone scroll sideways" {
+  set_time_limit(120s)
+  tab = open_deal(3, players: ["Ann"])
+  tab.resize(390, 760)
+  rename(tab, "Ann", "🐐".repeat(14))
+  expect read_scores(tab) == "{"🐐".repeat(14)} 0" and not tab.overflows_horizontally(css("html"))
+}
+
 test "a form that's left open never renames whoever another tab has put in that seat" {
   set_time_limit(120s)
   players: List<Text> = each(["Ann", "Cy"], ["Bo", "Ann"], ["Ann"])
