@@ -59,6 +59,14 @@ the row until it's submitted.
 
 ## The rules that it keeps
 
+The proofs are about the rules behind the page, and two gaps apply to all of them:
+
+- What the page draws is only tested, and so is what a tap, drag, key or form passes to the rules.
+  Page tests play by mouse, touch and keyboard, and read back the tiles, marks, failures, pots and
+  scores.
+- A proof says that an answer is right, and not that one always comes. It's only tested that dealing
+  never crashes.
+
 **Every requirement is checked against the exact row, and each failure is named.** A broken
 requirement gets one sentence, however many places it's broken in.
 
@@ -67,17 +75,16 @@ requirement gets one sentence, however many places it's broken in.
   definition. The tiles that a complaint blames are named in it and marked, and no innocent tile is
   marked. If a row breaks one requirement in several places, one of them is named. A friend's row
   isn't counted or marked until it's submitted, and then it's checked in the same way.
-- Only tested: the rest of the wording, and the helpers that the definitions share with the check.
-  Those say what kind a tile is, and count and compare tiles, legs, colors and sums. They're tested
+- Only tested: the rest of the wording, what kind a tile is, and the counting and comparing of
+  tiles, legs, colors and sums. The definitions and the check share that code, so it's tested
   against a model that reads the tiles' labels.
 
 **A hand is called impossible only after its arrangements have been checked.**
 
-- Proved: once you give up and any friends have tried without hacking it, and not before, the
-  verdict either has a row of your tiles that meets every requirement, or no row of any of those
-  tiles, in any order, does. That's about the seven tiles in hand, and not about what an unused
-  exchange might have brought. The same goes for the "Next up was" line after banking, with the next
-  requirement added.
+- Proved: the verdict waits until you've given up and any friends have failed to hack the form. It
+  gives a working row of your tiles if there is one, and calls the hand impossible only if there's
+  none. That's about the seven tiles in hand, and not what an unused exchange might have brought.
+  The same goes for the "Next up was" line after banking, with the next requirement added.
 - Only tested: the count that the page shows, 13,700 with the empty row.
 
 **A given-up pot pays at most half of itself, once, and only for a working row or a true call.**
@@ -95,28 +102,30 @@ requirement gets one sentence, however many places it's broken in.
   next seat, and each starts with an empty row and the tiles that were given up. An empty row can't
   be submitted, a failed one stays until the players move on, and a hack ends the tries. No try is
   skipped or repeated, or can exchange, draw or bank. The verdict has no answer before they end.
-- Only tested: that the page names the right friend, and that the list, the buttons and the padlock
-  give no hints. So are reloads, double presses, and saves from before hacking.
+- Only tested: that the page shows the right friend's name and tiles, and that the list, the buttons
+  and the padlock give no hints. So are reloads, double presses, and saves from before hacking.
 
 **Banked points can never be lost.** The vault lives in one browser, with no backup or server, and
-the limits under "Not kept" are accepted. A total that can't be read becomes the biggest pot.
+the limits under "Not kept" are accepted.
 
 - Proved of playing: no move, try, next round or new game lowers anyone's points in the vault.
   Banking adds exactly the pot, to the player whose turn it is, and closes the round, so that no run
-  of moves is paid twice. A rename leaves the vault's sum as it was, and any points that it takes
-  from a name go to the renamed player. A move, try, next round, new game or rename that was asked
-  for on an out-of-date save changes nothing.
-- Proved of the page: no handler erases the save, or writes to storage except through `state.apply`,
-  and the change which that makes loses no points. This trusts Stet's storage slot to save what it's
-  given. It wouldn't notice a write added inside `state.apply` itself, after its check, which is
-  left to the tests of out-of-date tabs.
+  of moves is paid twice. Anything that's asked for on an out-of-date save changes nothing.
+- Proved of renaming: the vault's sum stays the same, and any points that leave a name go to the
+  renamed player. That doesn't keep them with the person who banked them. Someone who plays under an
+  absent friend's name, and then changes it, takes all of that friend's points along.
+- Proved of saving: the page never erases the save, and writes it from just one function, whose
+  change loses no points. This trusts Stet's storage to save what it's given. It's only tested that
+  the function, `state.apply`, writes nothing else.
 - Proved of reading: a save reads back as it was written. If a damaged one is still JSON, and has
   one vault with no name twice, every total that can be read is kept, whatever has happened to the
   game or to the other accounts. A total that's missing or can't be read becomes the biggest pot.
-- Only tested: that the page uses that reader, a reload, that an out-of-date tab is recognized, and
-  the biggest pot. So is a save that fails while storage is full, which is tried again every two
-  seconds. So are the other rescues: a readable game is kept, a name that's there twice keeps its
-  higher total, and after a slip or a cut anywhere in the text, each whole account is found.
+- Only tested:
+  - A reload brings the save back, an out-of-date tab is recognized, and banking keeps track of the
+    biggest pot.
+  - A save that fails while storage is full is tried again every two seconds.
+  - In a damaged save, a readable game is kept, and a name that's there twice keeps its higher
+    total. After a wrong character or a cut anywhere in the text, each whole account is found.
 - Not kept:
   - The vault goes if the site's data is cleared, by the player or by the browser.
   - While storage is full, new points are only in that tab, and a notice says so. They go if it's
@@ -132,11 +141,17 @@ the limits under "Not kept" are accepted. A total that can't be read becomes the
 - Proved: turns go round the seats in order, an open round can't be skipped, and the game ends when
   the last player has finished the third form and any tries at it are over. A total starts at 0, and
   gains just the pots banked on that player's turns and the prizes of their tries. The winners are
-  everyone with the highest total, unless that's 0. The **New game** form accepts any one to six
-  different names and seats them in order. It never gives two players one account, or a known player
-  a second one.
-- Only tested: which names count as the same, that blank fields are skipped, and that the form is
-  given the vault's names.
+  everyone with the highest total, unless that's 0.
+
+**New game seats one to six different names in order, each with one line in the vault.**
+
+- Proved, of the names as they're read from the form: any one to six different ones are accepted,
+  and seated in order. No two share a line, and a name that has a line doesn't get a second.
+- Only tested: reading the names from the fields, finding the vault's names, and which names count
+  as the same, here and in a rename.
+- Two known bugs can still give a player a second line (see REVIEWS.md). The form can cut short a
+  long name that has emoji, or a space before it. And the game that replaces a damaged one seats
+  "Guest", even if the vault spells it "guest".
 
 **A rename changes one player's name, and no seat, turn, try, tile, requirement or pot.**
 
@@ -145,9 +160,9 @@ the limits under "Not kept" are accepted. A total that can't be read becomes the
   seat gets it, and the rest of the game and every score stay as they were. In the vault, the old
   name's line and any that the new name has become one, with all of their points and the biggest of
   their pots. If neither has a line, none is made, and no other line changes.
-- Only tested: which names count as the same, that the form passes on the seat that was pressed, and
-  that it refuses once another tab has changed who's there. So are its words, its warning, Cancel
-  and Escape, and that the page shows the new name everywhere.
+- Only tested: that the form passes on the seat that was pressed and the name that was typed, and
+  refuses once another tab has changed who's there. So are its words, its warning, Cancel and
+  Escape, and that the page shows the new name everywhere.
 
 **You can bank or draw only while the row meets every requirement.**
 
@@ -167,10 +182,6 @@ the limits under "Not kept" are accepted. A total that can't be read becomes the
 
 - Proved: no two of a form's requirements are given the same line of small print.
 - Only tested: that a dealt form never runs out of jokes, which would leave a line blank.
-
-The proofs are about calls that return, and it's only tested that the dealer never panics. Nothing
-that the page draws is proved, and nor is which move a tap, drag or key makes. Page tests play it by
-mouse, touch and keyboard, and read back the tiles, marks, failures, pots and scores.
 
 ## What the brief left open
 
