@@ -51,3 +51,61 @@ I found three small bugs. None loses points or gives a wrong verdict.
 - **The accepted limits under "Not kept" do lose points.** A reload while storage was full lost a
   bank of 10, after the notice. So did a move in a second tab in the same millisecond, in 1 of 15
   tries. A save that was cut off inside the only account opened with an empty vault and no notice.
+
+## 2027-01-08, a second look at the same code (28d1c58)
+
+I played the released page in Chromium, and kept to what the review above doesn't list.
+
+- Moving tiles: their handles, by mouse, touch and keyboard, and 200 random drags, some broken off
+  or typed over. After every drag, the row on show was the saved one, and its count of requirements
+  met agreed with a separate model.
+- The screen: a form of ten requirements, banking and tries in seven windows from 320 to 1366 wide,
+  dark mode and forced colors.
+- The browser: odd dare links, Back, a frozen tab, forms left open in a second tab, blocked storage,
+  closing the tab just after banking, and saves with a repeated name or tile.
+- The dealer: one turn of each of the million deals. None crashed, had a face twice in a hand, or
+  ran short of requirements or jokes.
+
+I found three more bugs. The first can cost a friend their prize, and the others only hide the pot.
+
+### Bugs, worst first
+
+1. **While a tile is lifted by its handle, the row that's judged isn't the row on show.**
+   - Input: Ann and Bo play deal 3. Ann lays green cat, green goat, yellow bee, and takes one more.
+     She lays green cat, green goat, red E, takes one more, and gives up. Bo lays green cat and
+     yellow bee. He clicks the dots under green 2 and presses the Up arrow, so that the password box
+     shows green cat, yellow bee, green 2. He clicks Hack it.
+   - Right: Bo wins 20, since that row works and "every active requirement is checked against the
+     exact row of tiles". At the least, his one try isn't spent on a different row.
+   - Seen: "Hack failed", "Bo wins nothing" and "Yours has 2 tiles". He does win if he first presses
+     Space to put the tile down. But nothing on the screen says so, and the tile looks laid, but for
+     a ring around its dots.
+   - It goes the other way too. In Ann's place, with a pot of 20 and green cat, green goat, red E,
+     click the goat's dots and press the Left arrow. The box shows goat, cat, E, yet "Any goat must
+     be beside a red tile" stays ticked, and Bank it pays 20.
+2. **In a small laptop's window, the pot is out of sight while tiles are being arranged.**
+   - Input: open the page at 1366 by 625 or 1280 by 600, and lay three tiles.
+   - Right: "The pot, or a try's prize, stays in sight while tiles are being arranged", as README.md
+     says. It does in a taller window, and in a shorter one, such as 1280 by 543.
+   - Seen: the amount is below the window's edge until you scroll, and Bank it and One more are
+     mostly or wholly cut off. At 1366 by 625, so is the prize when a try starts.
+3. **On a phone, the message after an exchange covers the pot.**
+   - Input: at 390 by 760, play Ann's form above to the pot of 40. Throw away the green cat, and
+     draw a letter.
+   - Right: the pot stays in sight, by the same rule.
+   - Seen: "You traded the green cat for the green H." hides the pot and both of its buttons for
+     about five seconds.
+
+### For the owner to decide
+
+- **Should a dare carry the number of players?** Its message says "Whoever opens it gets the same
+  tiles", but that holds for a whole game only if as many play. After Ann and Bo play deal 3, a lone
+  friend gets Ann's first hand, Bo's first and Ann's second, so the totals can't be compared.
+  README.md's "turn by turn" allows this, but the page doesn't say it.
+- **Should the notice about saving come back when points are banked?** With site data blocked,
+  "Your changes couldn't be saved on this device" shows before anything is banked. On a phone it
+  lies over Bank it, so it gets dismissed. A later bank then says "10 points banked" with no
+  warning, and a reload loses them. README.md's "Not kept" has full storage, but not blocked.
+- **Should an open New game form follow a rename in another tab?** Kaet has 10, and is renamed Kate
+  in a second tab. The form still offers Kaet, and Deal seats her so. Her next bank starts a second
+  line in the vault.
