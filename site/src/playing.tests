@@ -43,6 +43,24 @@ pub fn open_deal(
   tab
 }
 
+// Fills in New game, which has to have at most this many fields, and presses Deal.
+pub fn sign_up(tab: BrowserTab, names: [Text]) {
+  tab.click("New game")
+  for seat, name in names {
+    if seat >= tab.count(css("dialog input")) { tab.click("Add a friend") }
+    tab.type("Player {seat + 1}", name)
+  }
+
+  tab.click("Deal")
+}
+
+// Starts a new game of deal 3, and keeps the vault.
+pub fn start_again(tab: BrowserTab, names: [Text]) {
+  sign_up(tab, names)
+  tab.visit("/?deal=3")
+  tab.click("Take the dare")
+}
+
 pub fn type_row(tab: BrowserTab, keys: Str) {
   for key in keys.chars { tab.press("{key}") }
 }
@@ -104,6 +122,15 @@ pub fn open_green_form(players: Players = ["Ann", "Bo", "Cy"], browser: Str = "t
 // Any three tiles meet the first requirement, whatever was dealt.
 pub fn bank_opening_pot(tab: BrowserTab) {
   for _ in 0..3 { tab.click(css(".rack li:first-child .piece")) }
+  tab.click("Bank it")
+}
+
+// Takes one more requirement with each of these rows but the last, and banks with that.
+pub fn bank_with(tab: BrowserTab, rows: Str) {
+  (earlier, some(last)) = rows.cut_last(' ') else panic("there's only one row")
+  draw_with(tab, earlier)
+  tab.click("Clear")
+  type_row(tab, last)
   tab.click("Bank it")
 }
 

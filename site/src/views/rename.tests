@@ -1,7 +1,8 @@
 import test_tabs { css, open_tab }
 import ../playing {
   bank_opening_pot, call_impossible, draw_with, fall_behind, give_up, hack_with, is_in_sight,
-  open_deal, open_goat_form, read_scores, read_vault, rename, tap_tiles, tiles_in,
+  open_deal, open_goat_form, read_scores, read_vault, rename, tap_tiles, tiles_in, bank_with,
+  start_again,
 }
 
 with test_tabs
@@ -210,6 +211,58 @@ test "a mistyped player who takes back a name from an earlier game is warned, an
   tab.click("Rename")
   tab.reload()
   expect read_scores(tab) == "KATE 10" and read_vault(tab) == "KATE 20 30"
+}
+
+test "someone who plays in a friend's seat takes this game's points, and leaves the friend's" {
+  set_time_limit(120s)
+  tab = open_deal(3, players: ["Bo"])
+  bank_with(tab, "cgb cge")
+  tab.click("Next form")
+  bank_opening_pot(tab)
+  start_again(tab, ["Bo"])
+  bank_with(tab, "cgb cge cb2")
+  tab.click("Rename Bo")
+  tab.type("New name", "Cy")
+  notes = tab.texts(css("dialog [role=status]"))
+  tab.click("Rename")
+  for _ in 0..2 {
+    expect read_scores(tab) == "Cy 40" and read_vault(tab) == "Cy 40 40 Bo 20 30"
+    tab.reload()
+  }
+
+  expect notes == ["30 points will stay under Bo, from earlier games."]
+}
+
+test "a player who takes a name in the vault can give it back, even after a reload" {
+  set_time_limit(120s)
+  tab = open_deal(3, players: ["Kate"])
+  bank_opening_pot(tab)
+  tab.click("Next form")
+  bank_opening_pot(tab)
+  start_again(tab, ["Kaet"])
+  bank_with(tab, "cgb cge")
+  tab.click("Rename Kaet")
+  tab.type("New name", "Kate")
+  expect tab.has_text(css("dialog"), "Kate is already in the vault.")
+  tab.click("Rename")
+  expect read_vault(tab) == "Kate 20 40"
+  tab.reload()
+  rename(tab, "Kate", "Kaet")
+  expect read_vault(tab) == "Kate 10 20 Kaet 20 20"
+}
+
+test "friends who swap names swap just this game's points, and capitals respell a whole line" {
+  set_time_limit(120s)
+  tab = open_deal(3, players: ["Ann"])
+  bank_opening_pot(tab)
+  start_again(tab, ["Ann", "Bo"])
+  draw_with(tab, "cgb cge")
+  give_up(tab)
+  hack_with(tab, "green cat, yellow bee, green 2")
+  for (name, typed) in [("Ann", "X"), ("Bo", "Ann"), ("X", "Bo")] { rename(tab, name, typed) }
+  expect read_scores(tab) == "Bo 0, Ann 20" and read_vault(tab) == "Ann 20 30"
+  rename(tab, "Ann", "ANN")
+  expect read_vault(tab) == "ANN 20 30"
 }
 
 test "How to play mentions renaming" {
