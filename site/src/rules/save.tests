@@ -1,5 +1,8 @@
+import random
 import ./dealer { Deal }
+import ./names { read_players }
 import ./round { Round }
+import ./solver { solve }
 import ./tries { Friends }
 
 fn after_banking() -> Save {
@@ -211,5 +214,81 @@ test "however players are renamed as they play, each one's line has just what th
 
     for seat, name in save.game.players { expect save.banked(name) == save.game.total(seat) }
     expect save.vault.all((name, account) => save.game.players.has(name) and account.total > 0)
+  }
+}
+
+// A pot or a prize, in the book of every payment that the test below keeps. It goes by the `seat`
+// that won it until its game ends, and by that seat's last `name` ever after.
+data Payment { name: Text, seat: Size?, points: Int }
+
+fn lines_from(payments: [Payment]) -> List<Line> {
+  Set.of(payments.map(payment => payment.name.lower_ascii())).keys().sorted().map(name => {
+    pots = payments.filter(it => it.name.lower_ascii() == name).map(it => it.points)
+    (name, pots.max() else 0, pots.sum())
+  })
+}
+
+// Lays a row that works, and takes up to this many more requirements, for as long as there is one.
+fn raise_pot(edit save: Save, draws: Int) {
+  for drawn in 0..=draws {
+    row = solve(save.game.hand().tiles, save.game.round.requirements).solution else return
+    for tile in copy save.game.hand().row() { save.play(:place(tile, :rack(0))) }
+    for at, tile in row { save.play(:place(tile, :row(at))) }
+    if drawn < draws { save.play(:draw) }
+  }
+}
+
+// The first friend hacks the form if it can be done. If not, they all call it impossible.
+fn try_form(edit save: Save) {
+  if solve(save.game.hand().tiles, save.game.round.requirements).solution is some(row) {
+    for at, tile in row { save.attempt(:place(tile, :row(at))) }
+    save.attempt(:hack)
+  }
+
+  while not save.game.is_turn_over() { save.attempt(:call_impossible) }
+}
+
+test "over many games, the vault reads as if each player had had their last name since the deal" (
+  seed: u32,
+) {
+  set_time_limit(120s)
+  names: List<Text> = ["Ada", "ADA", "Bo", "bo", "Cy", "Di", ""]
+  var rng = random.new(seed), save = Save(Game(3, ["Ada", "Bo"])), payments = List<Payment>()
+  for _ in 0..60 {
+    match rng.below(8) {
+      0 | 1 | 2 => {
+        was = copy save.game
+        raise_pot(edit save, rng.below(4))
+        if rng.below(3) > 0 { save.play(:bank) }
+        save.play(:give_up)
+        try_form(edit save)
+        for seat, name in save.game.players {
+          points = save.game.total(seat) - was.total(seat)
+          if points > 0 { payments.push(Payment { name, seat, points }) }
+        }
+
+        if rng.below(4) > 0 { save.deal_next() }
+      }
+      3 => {
+        typed = List.filled_by(3, _ => names[rng.below(names.size)])
+        players = read_players(typed, save.vault.keys()) catch _ { continue }
+        save.start(Game(rng.below(10), players))
+        for edit payment in payments { payment.seat = none }
+      }
+      4 => save = read_save(json.encode(save)) else panic("the save was lost")
+      else => save.rename(rng.below(3), names[rng.below(names.size)])
+    }
+
+    for edit payment in payments {
+      if payment.seat is some(seat) { payment.name = save.game.players[seat] }
+    }
+
+    lines = save.vault.map((name, it) => (name.lower_ascii(), Int(it.best_pot), Int(it.total)))
+    expect lines.sorted() == lines_from(payments)
+
+    // A player's line is spelled as they are.
+    for player in save.game.players {
+      expect save.vault.all((name, _) => name == player or not name.equals_no_case_ascii(player))
+    }
   }
 }
