@@ -16,27 +16,30 @@ that dares someone to play the same deal.
 
 It's written in Stet, whose pages are experimental. It has only been tried in Chromium.
 
-## A question for the owner
-
-Should a rename be allowed to take a name that's in the vault, but not in this game? For now it is,
-and the two lines become one, so that a Kate who was dealt in as Kaet gets back to her old points.
-The form says so beforehand, since they can't be parted again: a later rename moves the whole line.
-
 ## Changing a name
 
 Pressing a name in the scores opens a form that renames that player, at any time. The new name takes
-the old one's place at once, in the game and in the vault, and so in other tabs and later games.
+the old one's place at once, and so in other tabs and later games. The vault then reads as if that
+player had had the new name since this game was dealt.
 
 - A name has at most 14 characters (Unicode code points), once the spaces around it are dropped. A
   longer one is refused, and so is a blank one, or another player's in this game, whatever its
   capitals. A refusal says why and keeps the form open. It changes nothing, and nor do Cancel and
   Escape.
-- A name is spelled as it's typed, so a player can change just its capitals.
-- The player's line in the vault moves to the new name, and one who has never banked gets no line.
-  If that name already has a line, whatever its capitals, the two become one, with the totals added
-  and the bigger of the biggest pots.
+- This game's pots and prizes move to the new name, and earlier games' points stay under the old
+  one. Biggest pots go by the same rule. A line that's left with nothing goes.
+- A name that's only in the vault can be taken, and this game's points are added to its line. The
+  form says so beforehand, and also says how many points will stay under the old name.
+- A name is spelled as it's typed, and so is its whole line. So a player can change just their
+  capitals, and keeps all of their points.
 - A rename changes no seat, turn, try, tile, requirement or pot, and only the chosen player gets a
   new name. If another tab renames or unseats them while the form is open, it refuses.
+
+There are two limits:
+
+- Earlier games that were played under a misspelled name stay there.
+- An older or damaged save keeps its totals, but may not tell which biggest pot was earlier. If the
+  game in it is renamed, each name gets the biggest that it could have had, which may be too high.
 
 ## Hacking a form
 
@@ -111,9 +114,10 @@ the limits under "Not kept" are accepted.
 - Proved of playing: no move, try, next round or new game lowers anyone's points in the vault.
   Banking adds exactly the pot, to the player whose turn it is, and closes the round, so that no run
   of moves is paid twice. Anything that's asked for on an out-of-date save changes nothing.
-- Proved of renaming: the vault's sum stays the same, and any points that leave a name go to the
-  renamed player. That doesn't keep them with the person who banked them. Someone who plays under an
-  absent friend's name, and then changes it, takes all of that friend's points along.
+- Proved of renaming: the vault's sum stays the same, and points from an earlier game never leave
+  their name, though it may be respelled. A new game makes every point in the vault an earlier
+  game's, and nothing else changes which are. In an older or damaged save they're worked out from
+  the scores, which is only tested.
 - Proved of saving: the page never erases the save, and writes it from just one function, whose
   change loses no points. This trusts Stet's storage to save what it's given. It's only tested that
   the function, `state.apply`, writes nothing else.
@@ -157,12 +161,14 @@ the limits under "Not kept" are accepted.
 
 - Proved: a name is accepted just when, without the spaces around it, it isn't blank, has at most 14
   characters and isn't another player's. One that's refused changes nothing. Otherwise the chosen
-  seat gets it, and the rest of the game and every score stay as they were. In the vault, the old
-  name's line and any that the new name has become one, with all of their points and the biggest of
-  their pots. If neither has a line, none is made, and no other line changes.
+  seat gets it, and the rest of the game and every score stay as they were. In the vault, this
+  game's points and biggest pot go to the new name, and join what it had. The old name keeps just
+  what earlier games banked, or loses its line if that's nothing. If neither has a line, none is
+  made, and no other line changes.
 - Only tested: that the form passes on the seat that was pressed and the name that was typed, and
-  refuses once another tab has changed who's there. So are its words, its warning, Cancel and
-  Escape, and that the page shows the new name everywhere.
+  refuses once another tab has changed who's there. So are its words, its warnings, Cancel and
+  Escape, and that the page shows the new name everywhere. Which pot was this game's biggest is
+  tested against a book of every payment, over many games.
 
 **You can bank or draw only while the row meets every requirement.**
 

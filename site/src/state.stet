@@ -25,6 +25,8 @@ pub live hand = @game.hand()
 pub live verdict = judge(@game)
 pub live row = @verdict.row
 
+pub fn earlier_points(name: Str) -> Int { @slot.value.earlier(name).total }
+
 pub fn random_seed() -> Seed { Random.below(max_seed + 1) }
 
 // This is the page's only way to save, which the claims in app.stet see to. If the tab was out of

@@ -291,6 +291,11 @@ pub fn Game.total(self, seat: Size) -> Int {
   @scores(seat).sum() + @hacks(seat)
 }
 
+// This may be too high, since the prizes of earlier rounds are only kept as a sum.
+pub fn Game.biggest_pot_at_most(self, seat: Size) -> Points {
+  max(@scores(seat).max() else 0, max(@earlier_hacks.get(seat) else 0, @prize(seat)))
+}
+
 spec fn Game.is_leading(self, seat: Size) -> Bool {
   require seat < @players.size
 

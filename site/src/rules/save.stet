@@ -10,6 +10,10 @@ import ./tries { Attempt }
 
 pub data Account { total: Points = 0, best_pot: Points = 0 }
 
+// What this game has added to a line of the vault, and the biggest pot that the line had before.
+// No field is named like an Account's, so that `find_entries` can't take a share for an account.
+data Share { points: Points = 0, biggest: Points = 0, earlier_biggest: Points }
+
 // All that the page can do to a save.
 pub type Change =
   | play(Move)
@@ -19,24 +23,43 @@ pub type Change =
   | rename(seat: Size, typed: Text)
   | nothing
 
-pub type Save { pub readonly game: Game, pub readonly vault: Map<Text, Account> = Map() }
-  // Those two claim `loses_nothing`, which lets points follow a player to their new name.
+pub type Save {
+  pub readonly game: Game,
+  shares: Map<Text, Share> = Map(),
+  pub readonly vault: Map<Text, Account> = Map(),
+}
+  claim are_shares_of(@shares, @game.players, @vault)
+  // Those two claim `loses_nothing`, which lets this game's points follow a player to a new name.
   claim every method except [rename, apply] { keeps_points(old self, self) }
 
 pub Save is Json
 
+// Only a player has a share, and it's a part of their line.
+fn are_shares_of(shares: Map<Text, Share>, players: [Text], vault: Map<Text, Account>) -> Bool {
+  shares.all((name, share) => {
+    players.has(name)
+      and vault.get(name) is some(line)
+      and share.points <= line.total
+      and line.best_pot == max(share.biggest, share.earlier_biggest)
+  })
+}
+
 // Banked points can never be lost. Only a rename takes any from a name, and then they're all still
-// in the vault, and are the renamed player's.
+// in the vault. Those from earlier games never leave their name, though it may be respelled.
 pub spec fn loses_nothing(was: Save, change: Change, now: Save) -> Bool {
   :rename(seat, _) = change else return keeps_points(was, now)
   all_points(now.vault) == all_points(was.vault) and every name: Text {
-    now.banked(name) >= was.banked(name)
-      or (now.game.players.get(seat) is some(heir) and now.banked(heir) >= was.banked(name))
+    now.earlier(name).total >= was.earlier(name).total
+      or (now.game.players.get(seat) is some(respelled)
+        and is_same(name, respelled)
+        and now.earlier(respelled).total >= was.earlier(name).total)
   }
 }
 
 spec fn keeps_points(was: Save, now: Save) -> Bool {
-  every name: Text { now.banked(name) >= was.banked(name) }
+  every name: Text {
+    now.banked(name) >= was.banked(name) and now.earlier(name).total >= was.earlier(name).total
+  }
 }
 
 spec fn all_points(vault: Map<Text, Account>) -> Int {
@@ -46,6 +69,18 @@ spec fn all_points(vault: Map<Text, Account>) -> Int {
 pub fn Save.new(take game: Game) -> Save { Save { game } }
 
 pub fn Save.banked(self, name: Str) -> Points { @vault.get(name)?.total else 0 }
+
+// A name's line has two parts: what earlier games banked, and what this one has.
+pub fn Save.earlier(self, name: Str) -> Account {
+  line = @vault.get(name) else Account {}
+  share = @shares.get(name) else return line
+  Account { total: line.total - share.points, best_pot: share.earlier_biggest }
+}
+
+fn Save.this_game(self, name: Str) -> Account {
+  share = @shares.get(name) else return Account {}
+  Account { total: share.points, best_pot: share.biggest }
+}
 
 fn Save.play(edit self, move: Move) {
   spec round = old @game.round
@@ -70,14 +105,20 @@ fn Save.play(edit self, move: Move) {
   was_open = @game.round.stage == :open
   @game.play(move)
   if was_open and @game.round.stage == :banked {
-    deposit(edit @vault, @game.player(), @game.round.pot)
+    deposit(edit @vault, edit @shares, @game.player(), one_pot(@game.round.pot))
   }
 }
 
-fn deposit(edit vault: Map<Text, Account>, name: Str, points: Points) {
-  edit account = vault.get_or_insert(name, Account {})
-  account.total += points
-  account.best_pot = max(account.best_pot, points)
+fn one_pot(points: Points) -> Account { Account { total: points, best_pot: points } }
+
+// Adds what has been won in this game to a name's line.
+fn deposit(edit vault: Map<Text, Account>, edit shares: Map<Text, Share>, name: Str, won: Account) {
+  edit line = vault.get_or_insert(name, Account {})
+  edit share = shares.get_or_insert(name, Share { earlier_biggest: line.best_pot })
+  line.total += won.total
+  line.best_pot = max(line.best_pot, won.best_pot)
+  share.points += won.total
+  share.biggest = max(share.biggest, won.best_pot)
 }
 
 // What the tries at the current round have won for an account.
@@ -99,6 +140,8 @@ fn Save.attempt(edit self, attempt: Attempt) {
     every name: Text { @banked(name) - old @banked(name) == prize_of(@game, name) }
   }
 
+  claim every name: Text { @earlier(name) == old @earlier(name) }
+
   if @game.is_turn_over() { return }
   @game.attempt(attempt)
   for seat, name in @game.players {
@@ -107,13 +150,16 @@ fn Save.attempt(edit self, attempt: Attempt) {
     }
 
     prize = @game.prize(seat)
-    if prize > 0 { deposit(edit @vault, name, prize) }
+    if prize > 0 { deposit(edit @vault, edit @shares, name, one_pot(prize)) }
   }
 }
 
 fn Save.deal_next(edit self) { @game.deal_next() }
 
-fn Save.start(edit self, take game: Game) { @game = game }
+fn Save.start(edit self, take game: Game) {
+  @shares.clear()
+  @game = game
+}
 
 // A name that isn't allowed changes nothing.
 fn Save.rename(edit self, seat: Size, typed: Text) {
@@ -127,8 +173,60 @@ fn Save.rename(edit self, seat: Size, typed: Text) {
 
   if seat >= @game.players.size { return }
   name = read_new_name(typed, seat, @game.players) catch _ { return }
-  @vault = with_line_moved(@vault, @game.players[seat], name)
+  old_name = copy @game.players[seat]
+  (kept, won) = (@earlier(old_name), @this_game(old_name))
   @game.rename(seat, name)
+  if @shares.swap_remove(old_name) is not none { @vault[old_name] = kept }
+  spec rest = @vault
+  prove every other: Text { rest.has(other) == (old @vault).has(other) }
+  prove all_points(rest) + won.total == all_points(old @vault)
+  prove every other, line in rest {
+    if other == old_name or is_same(other, name) { line == (old self).earlier(other) }
+  }
+
+  // A line that's left with nothing gives its place to the new name.
+  @vault = with_line_moved(@vault, if kept == Account {} { old_name } else { name }, name)
+  prove if rest.has(name) { is_same(name, name) }
+  prove every other, _ in @shares { rest.has(other) and other != old_name }
+  prove every other, _ in @shares { not is_same(other, name) }
+  prove not @shares.has(name)
+  prove every other, _ in @shares { @vault.get(other) == (old @vault).get(other) }
+  prove are_shares_of(@shares, @game.players, @vault)
+  spec joined = @vault.get(name) else Account {}
+  prove joined.best_pot == 0 or any other, _ in old @vault {
+    is_same(other, name) and joined.best_pot == (old self).earlier(other).best_pot
+  }
+
+  prove every other, _ in old @vault {
+    if is_same(other, name) {
+      joined.total >= (old self).earlier(other).total
+        and joined.best_pot >= (old self).earlier(other).best_pot
+    }
+  }
+
+  prove @game.players[seat] == name and @game.players.has(name)
+  spec (moved, others) = (@vault, @shares)
+  if won != Account {} { deposit(edit @vault, edit @shares, name, won) }
+  prove every other: Text {
+    other == name
+      or (@vault.get(other) == moved.get(other) and @shares.get(other) == others.get(other))
+  }
+
+  prove if won != Account {} {
+    @shares.get(name)
+        == Share { points: won.total, biggest: won.best_pot, earlier_biggest: joined.best_pot }
+      and @vault.get(name) is some(line)
+      and line.total == joined.total + won.total
+      and line.best_pot == max(joined.best_pot, won.best_pot)
+  }
+
+  prove are_shares_of(@shares, @game.players, @vault)
+  prove @earlier(name) == joined
+  prove every other: Text {
+    other == name
+      or @earlier(other) == (old self).earlier(other)
+      or ((old @vault).has(other) and is_same(other, name))
+  }
 }
 
 spec fn follows_rename(was: Save, seat: Size, name: Str, now: Save) -> Bool {
@@ -137,7 +235,42 @@ spec fn follows_rename(was: Save, seat: Size, name: Str, now: Save) -> Bool {
   }
 
   is_renamed(was.game, seat, name, now.game)
-    and is_line_moved(was.vault, was.game.players[seat], name, now.vault)
+    and is_share_moved(was, was.game.players[seat], name, now)
+}
+
+// This game's points and biggest pot go to the new name, and those of earlier games stay where they
+// are. Lines that spell the new name in another way are joined under it.
+spec fn is_share_moved(was: Save, from: Str, to: Str, now: Save) -> Bool {
+  are_others_right = every name: Text {
+    name == to
+      or now.vault.get(name)
+        == if is_same(name, to) {
+          none
+        } else if name != from {
+          was.vault.get(name)
+        } else if was.earlier(from) == Account {} {
+          none
+        } else {
+          some(was.earlier(from))
+        }
+  }
+
+  are_others_right
+    and all_points(now.vault) == all_points(was.vault)
+    and now.this_game(to) == was.this_game(from)
+    and (every name: Text {
+      name == to
+        or now.this_game(name) == if name == from { Account {} } else { was.this_game(name) }
+    })
+    and (every name, _ in was.vault {
+      if is_same(name, to) { now.earlier(to).best_pot >= was.earlier(name).best_pot }
+    })
+    and (now.earlier(to).best_pot == 0 or any name, _ in was.vault {
+      is_same(name, to) and now.earlier(to).best_pot == was.earlier(name).best_pot
+    })
+    and if now.vault.has(to) {
+      any name, _ in was.vault { is_joined(name, from, to) }
+    }
 }
 
 // The old name's line and any that the new name has, in whatever capitals, become one line under
@@ -175,11 +308,11 @@ fn with_line_moved(vault: Map<Text, Account>, from: Str, to: Str) -> Map<Text, A
   claim is_line_moved(vault, from, to, result)
 
   // A caller's proof can only use the comparisons of names that are known to have returned.
-  claim every name, _ in vault { name == from or is_same(name, to) returns _ }
+  claim every name, _ in vault { is_same(name, to) returns _ }
 
   var moved = Map<Text, Account>()
   for name, account in vault {
-    owner: Str = if name == from or is_same(name, to) { to } else { name }
+    owner: Str = if is_same(name, to) or name == from { to } else { name }
     edit line = moved.get_or_insert(owner, Account {})
     line.total += account.total
     line.best_pot = max(line.best_pot, account.best_pot)
@@ -215,6 +348,14 @@ pub fn Save.apply(edit self, change: Change, seen: Save) -> ignorable Bool {
       hacked = prize_of(@game, name) - prize_of(old @game, name)
       @banked(name) - old @banked(name)
         == if has_moved { won } else if change is :attempt(_) { hacked } else { 0 }
+    }
+  }
+
+  // What's won counts as this game's, until a new game makes all of it an earlier game's.
+  claim if seen == old self and change is not :rename(_, _) {
+    every name: Text {
+      @earlier(name)
+        == if change is :start(_) { @vault.get(name) else Account {} } else { old @earlier(name) }
     }
   }
 
@@ -306,10 +447,33 @@ pub fn read_save(text: Str) -> Save? {
     vault[name] = rescue_account(entry.text())
   }
 
-  Save { game: game else Game.solo(1), vault }
+  with_estimated_shares(game else Game.solo(1), vault)
 }
 
-// Text that decodes may still be damaged, since a missing vault or total is read as an empty one.
+// An older save has no shares, and a damaged one's aren't trusted. The scores give their points,
+// but may not tell which biggest pot was earlier, so each is taken to be as big as it could be.
+fn with_estimated_shares(take game: Game, take vault: Map<Text, Account>) -> Save {
+  claim identical(result.vault, vault)
+
+  var shares = Map<Text, Share>()
+  for seat, name in game.players {
+    line = vault.get(name) else continue
+    points = min(game.total(seat), line.total)  // A damaged line may have less than was scored.
+    if points == 0 { continue }
+    earlier_biggest = min(line.best_pot, line.total - points)
+    biggest = if earlier_biggest < line.best_pot {
+      line.best_pot
+    } else {
+      min(line.best_pot, game.biggest_pot_at_most(seat))
+    }
+
+    shares[name] = Share { points, biggest, earlier_biggest }
+  }
+
+  Save { game, shares, vault }
+}
+
+// Text that decodes may still be damaged or old, since a missing part is read as an empty one.
 fn read_intact(text: Str) -> Save? {
   save = try json.try_decode<Save>(text)
   if json.encode(save) == text { save } else { none }

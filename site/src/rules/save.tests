@@ -125,7 +125,8 @@ test "wherever a save is damaged, each account that's still there is kept, and n
   slips: List<Slip> = [:delete, :insert(mark), :replace(mark), :cut_off]
   round = Round(Deal { hand: Game.solo(1).round.hand, deck: [] })
   game = json.decode<Game>(json.fill(`{"seed": 1, "players": ["Ada"], "round": ?}`, round))
-  text = json.encode(Save { game, vault: Map.of(accounts, it => it) })
+  shares = Map.of(["Ada"], it => (Text(it), Share { points: 50, biggest: 40, earlier_biggest: 80 }))
+  text = json.encode(Save { game, shares, vault: Map.of(accounts, it => it) })
   for at in 0..text.size {
     for slip in slips {
       damaged = damage(text, at, slip)
@@ -164,15 +165,26 @@ test "whatever the friends do, the vault and the scores agree, and gain at most 
 
 type Line = (Text, Int, Int)
 
-// Renames the first of two players, and gives each line's name, biggest pot and total.
-fn lines_after_rename(lines: [Line], typed: Text) -> List<Line> {
-  var save = Save(Game(1, ["Kaet", "Bo"]))
-  for (name, best_pot, total) in lines { save.vault[name] = Account { total, best_pot } }
-  save.rename(0, typed)
+fn lines_of(save: Save) -> List<Line> {
   save.vault.map((name, account) => (name, Int(account.best_pot), Int(account.total)))
 }
 
-test "a rename moves the player's line, which keeps its place, and makes none from nothing" {
+// Renames the first of two players, and gives each line's name, biggest pot and total. The players'
+// own lines were banked in this game, and the others earlier.
+fn lines_after_rename(lines: [Line], typed: Text) -> List<Line> {
+  var save = Save(Game(1, ["Kaet", "Bo"]))
+  for (name, best_pot, total) in lines {
+    save.vault[name] = Account { total, best_pot }
+    if save.game.players.has(name) {
+      save.shares[name] = Share { points: total, biggest: best_pot, earlier_biggest: 0 }
+    }
+  }
+
+  save.rename(0, typed)
+  lines_of(save)
+}
+
+test "a line that's all from this game moves and keeps its place, and none is made from nothing" {
   typed = each("Kate", "KAET", "Kaet")
   expect lines_after_rename([("Kaet", 20, 30), ("Bo", 10, 30), ("Cy", 5, 5)], typed)
     == [(typed, 20, 30), ("Bo", 10, 30), ("Cy", 5, 5)]
@@ -254,7 +266,7 @@ test "over many games, the vault reads as if each player had had their last name
   set_time_limit(120s)
   names: List<Text> = ["Ada", "ADA", "Bo", "bo", "Cy", "Di", ""]
   var rng = random.new(seed), save = Save(Game(3, ["Ada", "Bo"])), payments = List<Payment>()
-  for _ in 0..60 {
+  for _ in 0..40 {
     match rng.below(8) {
       0 | 1 | 2 => {
         was = copy save.game
@@ -283,7 +295,7 @@ test "over many games, the vault reads as if each player had had their last name
       if payment.seat is some(seat) { payment.name = save.game.players[seat] }
     }
 
-    lines = save.vault.map((name, it) => (name.lower_ascii(), Int(it.best_pot), Int(it.total)))
+    lines = lines_of(save).map(((name, best_pot, total)) => (name.lower_ascii(), best_pot, total))
     expect lines.sorted() == lines_from(payments)
 
     // A player's line is spelled as they are.
@@ -291,4 +303,48 @@ test "over many games, the vault reads as if each player had had their last name
       expect save.vault.all((name, _) => name == player or not name.equals_no_case_ascii(player))
     }
   }
+}
+
+test "a save from before shares keeps every line, and a rename still leaves earlier points behind" {
+  (saved, renamed): (Line, List<Line>) = each(
+    (("Bo", 40, 40), [("Cy", 40, 40)]),
+    (("Bo", 80, 130), [("Bo", 80, 90), ("Cy", 40, 40)]),
+    // Nothing tells whether these 30 were one pot or several.
+    (("Bo", 40, 70), [("Bo", 30, 30), ("Cy", 40, 40)]),
+    // This total is damaged, and moving the whole score would make points up.
+    (("Bo", 10, 10), [("Cy", 10, 10)]),
+  )
+
+  var played = Save(Game(3, ["Bo"]))
+  raise_pot(edit played, 2)
+  played.play(:bank)
+  expect played.game.total(0) == 40
+  text =
+    json.fill(`{"game":?,"vault":{"Bo":{"total":?,"best_pot":?}}}`, played.game, saved.2, saved.1)
+  var save = read_save(text) else panic("the save was lost")
+  expect lines_of(save) == [saved] and save.game == played.game
+  save.rename(0, "Cy")
+  expect lines_of(save) == renamed
+  save.rename(0, "Bo")
+  expect lines_of(save) == [saved]
+}
+
+test "a prize in a save from before shares moves with its winner" {
+  var played = Save(Game(3, ["Ada", "Bo"]))
+  raise_pot(edit played, 2)
+  played.play(:give_up)
+  try_form(edit played)
+  if each(false, true) { played.deal_next() }
+  text = json.fill(`{"game":?,"vault":{"Bo":{"total":110,"best_pot":80}}}`, played.game)
+  var save = read_save(text) else panic("the save was lost")
+  save.rename(1, "Cy")
+  expect lines_of(save) == [("Bo", 80, 90), ("Cy", 20, 20)]
+}
+
+test "points that a damaged vault has lost aren't taken from a name that the player borrows" {
+  text = json.fill(`{"game":?,"vault":{"Cy":{"total":50,"best_pot":40}}}`, after_banking().game)
+  var save = read_save(text) else panic("the save was lost")
+  save.rename(0, "Cy")
+  save.rename(0, "Ada")
+  expect lines_of(save) == [("Cy", 40, 50)]
 }

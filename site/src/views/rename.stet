@@ -9,9 +9,10 @@ pub view RenameDialog(seat: Size, name: Str, on.close) {
   var typed: Text = name
   var problem = ""
 
-  // Two lines of the vault can't be parted once they're joined, so the form warns of it.
+  // The form says beforehand whose line this game's points will join, and what will be left behind.
   live namesake = state.vault.keys()
     .first_where(known => { is_same(known, @typed) and not state.game.players.has(known) })
+  live staying = if is_same(name, @typed) { 0 } else { state.earlier_points(name) }
 
   fn rename() {
     // Somebody else may have this seat by now, or nobody may.
@@ -46,7 +47,12 @@ pub view RenameDialog(seat: Size, name: Str, on.close) {
       />
       if @namesake is some(known) {
         <p role="status">
-          "{known} is already in the vault. Taking that name joins its points to yours for good."
+          "{known} is already in the vault. Your points from this game will be added to that line."
+        </p>
+      }
+      if @staying > 0 {
+        <p role="status">
+          "{@staying.with_noun("point", "points")} will stay under {name}, from earlier games."
         </p>
       }
       if not @problem.is_empty() { <p class="danger" role="alert">{@problem}</p> }

@@ -207,7 +207,7 @@ test "a mistyped player who takes back a name from an earlier game is warned, an
   expect tab.count(css("dialog [role=status]")) == 0
   tab.type("New name", " KATE")
   expect tab.texts(css("dialog [role=status]"))
-    == ["Kate is already in the vault. Taking that name joins its points to yours for good."]
+    == ["Kate is already in the vault. Your points from this game will be added to that line."]
   tab.click("Rename")
   tab.reload()
   expect read_scores(tab) == "KATE 10" and read_vault(tab) == "KATE 20 30"
@@ -222,15 +222,16 @@ test "someone who plays in a friend's seat takes this game's points, and leaves 
   start_again(tab, ["Bo"])
   bank_with(tab, "cgb cge cb2")
   tab.click("Rename Bo")
+  tab.type("New name", "BO")
+  expect tab.count(css("dialog [role=status]")) == 0
   tab.type("New name", "Cy")
-  notes = tab.texts(css("dialog [role=status]"))
+  expect tab.texts(css("dialog [role=status]"))
+    == ["30 points will stay under Bo, from earlier games."]
   tab.click("Rename")
   for _ in 0..2 {
     expect read_scores(tab) == "Cy 40" and read_vault(tab) == "Cy 40 40 Bo 20 30"
     tab.reload()
   }
-
-  expect notes == ["30 points will stay under Bo, from earlier games."]
 }
 
 test "a player who takes a name in the vault can give it back, even after a reload" {
