@@ -89,6 +89,19 @@ pub fn tiles_in(tab: BrowserTab, list: Str) -> Text {
   labels.join(", ")
 }
 
+// Clicks the dots under a tile, and moves it with these keys, without putting it down.
+pub fn lift(tab: BrowserTab, label: Str, keys: Str) {
+  tab.click("Move {label}")
+  for key in keys.words() { tab.press(key) }
+}
+
+// Clicks where a button is, as a person can even if it's disabled.
+pub fn click_on(tab: BrowserTab, button: Str) {
+  tab.point_at(button, 30.0, 15.0)
+  tab.pointer_down()
+  tab.pointer_up()
+}
+
 pub fn give_up(tab: BrowserTab) {
   tab.click("Give up")
   tab.click("Yes, give up")

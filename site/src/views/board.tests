@@ -1,5 +1,8 @@
 import test_tabs { BrowserTab, css }
-import ../playing { open_game, piece, tap_tiles, tiles_in }
+import ../playing {
+  click_on, draw_with, give_up, lift, open_deal, open_game, open_goat_form, piece, read_scores,
+  tap_tiles, tiles_in, type_row,
+}
 
 with test_tabs
 
@@ -61,4 +64,37 @@ test "quick taps in one place take one tile after another" {
   tab = open_game()
   tab.double_click(piece("red goat"))
   expect tiles_in(tab, ".password") == "red goat, blue 4"
+}
+
+const how_to_drop = "To put the tile down, press Space or click its dots again."
+
+test "a try waits for a lifted tile to be put down, and the page says how" {
+  set_time_limit(120s)
+  tab = open_goat_form(players: ["Ann", "Bo"])
+  give_up(tab)
+  type_row(tab, "cb")
+  lift(tab, "green 2", "up")
+  click_on(tab, "Hack it")
+  expect not tab.is_visible("Hack failed")
+  expect tab.is_visible("Bo's try.") and tab.is_visible(how_to_drop)
+  expect tab.count(css(".mark, .complaint, .failed, .blamed, .tally")) == 0
+  if each(false, true) { tab.click("Move green 2") } else { tab.press("space") }
+  expect not tab.is_visible(how_to_drop)
+  tab.click("Hack it")
+  expect read_scores(tab) == "Ann 0, Bo 20"
+}
+
+test "a row that a lifted tile has broken isn't ticked, banked or multiplied" {
+  set_time_limit(120s)
+  tab = open_deal(3, players: ["Ann"])
+  draw_with(tab, "cgb")
+  type_row(tab, "be")
+  lift(tab, "green goat", "left")
+  expect tab.texts(css(".failed .demand")) == ["Any goat must be beside a red tile."]
+  click_on(tab, each("Bank it", "One more"))
+  expect read_scores(tab) == "Ann 0" and tab.texts(css(".pot")) == ["20"]
+  tab.press("escape")
+  expect tab.texts(css(".tally")) == ["2 of 2 met"]
+  tab.click("Bank it")
+  expect tiles_in(tab, ".banked-row") == "green cat, green goat, red E"
 }
