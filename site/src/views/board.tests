@@ -1,4 +1,5 @@
-import test_tabs { BrowserTab, css }
+import random
+import test_tabs { BrowserTab, css, wait }
 import ../playing {
   click_on, draw_with, give_up, lift, open_deal, open_game, open_goat_form, piece, read_scores,
   tap_tiles, tiles_in, type_row,
@@ -97,4 +98,92 @@ test "a row that a lifted tile has broken isn't ticked, banked or multiplied" {
   expect tab.texts(css(".tally")) == ["2 of 2 met"]
   tab.click("Bank it")
   expect tiles_in(tab, ".banked-row") == "green cat, green goat, red E"
+}
+
+const dealt: List<Text> = [
+  "green cat", "green goat", "red E", "green 2", "yellow 9", "yellow K", "yellow bee",
+]
+
+// The tiles that a person sees in the password box. A lifted one is drawn apart from its list, so
+// this goes by where they are on the screen.
+fn row_on_show(tab: BrowserTab) -> List<Text> {
+  box = tab.bounding_box(css(".password"))
+  dealt
+    .map(label => (label, tab.bounding_box(piece(label))))
+    .filter(((_, tile)) => box.y < tile.y + tile.height / 2.0 < box.y + box.height)
+    .sorted_by(((_, tile)) => tile.x.to_int_clamped(0, 9999))
+    .map(((label, _)) => label)
+}
+
+// Which of deal 3's first two requirements a row breaks, newest first.
+fn broken_by(row: [Text]) -> List<Text> {
+  var broken = List<Text>()
+  if row.find("green goat") is some(at)
+      and not (row.get(at + 1) == "red E" or (at > 0 and row[at - 1] == "red E")) {
+    broken.push("Any goat must be beside a red tile.")
+  }
+
+  if row.size < 3 { broken.push("Must have at least 3 tiles.") }
+  broken
+}
+
+test "wherever a tile is held, the marks and the buttons go by the row on show, or the page waits" {
+  set_time_limit(120s)
+  button = each("Bank it", "One more", "Hack it")
+  is_try = button == "Hack it"
+  tab = open_deal(3, players: ["Ann", "Bo"])
+  tab.set_reduced_motion(true)
+  draw_with(tab, "cgb")
+  if is_try { give_up(tab) } else { tab.click("Clear") }
+  type_row(tab, "cge")
+  saved = tab.stored(:unsent, "save")
+  var rng = random.new(button.size)
+  for _ in 0..12 {
+    tab.store(:unsent, "save", saved, is_heard: false)
+    tab.reload()
+
+    // A typed key changes the row under the lifted tile.
+    keys = List.filled_by(rng.below(4), _ => ["left", "right", "up", "down", "9"][rng.below(5)])
+    lift(tab, dealt[rng.below(5)], keys.join(" "))
+    wait(1s)
+    row = row_on_show(tab)
+    expect tab.texts(css(".failed .demand")) == if is_try { [] } else { broken_by(row) }
+
+    click_on(tab, button)
+    if tab.is_visible(how_to_drop) {
+      expect tab.count(css(".outcome")) == 0 and tab.count(css(".demand")) == 2
+      tab.press("space")
+      wait(1s)
+      click_on(tab, button)
+    }
+
+    works = broken_by(row).is_empty()
+    expect tiles_in(tab, ":is(.password, .outcome)") == row.join(", ")
+    expect tab.texts(css(".stamp, .pot")) == match button {
+      "Bank it" => [if works { "Account created" } else { "20" }]
+      "One more" => [if works { "40" } else { "20" }]
+      else => [if works { "Hacked" } else { "Hack failed" }]
+    }
+  }
+}
+
+test "in the middle of a drag, the marks go by the row on show, and nothing else can be banked" {
+  set_time_limit(120s)
+  (tile, tray, x) = each(
+    ("green goat", ".password", 15.0),
+    ("red E", ".rack", 15.0),
+    ("yellow 9", ".password", 215.0),
+  )
+
+  tab = open_deal(3, players: ["Ann"])
+  tab.set_reduced_motion(true)
+  draw_with(tab, "cgb")
+  type_row(tab, "be")
+  tab.point_at(piece(tile), 20.0, 20.0)
+  tab.pointer_down()
+  tab.point_at(css(tray), x, 40.0)
+  wait(1s)
+  row = row_on_show(tab)
+  expect not broken_by(row).is_empty() and tab.texts(css(".failed .demand")) == broken_by(row)
+  expect tab.is_disabled("Bank it") and tab.is_disabled("One more")
 }
