@@ -177,6 +177,14 @@ the limits under "Not kept" are accepted.
   the deck, and doubles or triples the pot. You can always give up.
 - Only tested: which requirements triple the pot, and that a deck has plenty of them.
 
+**No pot is banked or multiplied, and no try is judged, on any row but the one on show.** A tile
+that's lifted by its dots, or dragged, counts where it's shown in the marks. If that changes the
+row, Bank it, One more and Hack it wait until it's put down. For a lifted tile, the page says how.
+
+- Proved: the row that's marked has the held tile just where the page reports it, and a try stays
+  blind.
+- Only tested: that it's reported where it's drawn, and that the buttons wait.
+
 **A hand has two exchanges.**
 
 - Proved: every hand is dealt seven tiles and two exchanges, with enough in each pile for both. An

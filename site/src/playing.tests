@@ -95,9 +95,10 @@ pub fn lift(tab: BrowserTab, label: Str, keys: Str) {
   for key in keys.words() { tab.press(key) }
 }
 
-// Clicks where a button is, as a person can even if it's disabled.
+// Clicks where one of the pot's buttons is, as a person can even if it's disabled.
 pub fn click_on(tab: BrowserTab, button: Str) {
-  tab.point_at(button, 30.0, 15.0)
+  (box, panel) = (tab.bounding_box(button), tab.bounding_box(css(".stakes")))
+  tab.point_at(css(".stakes"), box.x - panel.x + 30.0, box.y - panel.y + 15.0)
   tab.pointer_down()
   tab.pointer_up()
 }

@@ -22,8 +22,18 @@ pub live game = @slot.value.game
 pub live round = @game.round
 pub live hand = @game.hand()
 
-pub live verdict = judge(@game)
+// A tile that's lifted or dragged is shown in its new place, but isn't saved until it's put down.
+var held: (Tile, Spot)? = none
+live shown = if @held is some((tile, spot)) { @game.with_placed(tile, spot) } else { @game }
+
+// A button that uses the row has to be disabled meanwhile. It's too late to ask in its handler,
+// since the click has sent the tile back by then.
+pub live is_row_unsaved = @shown.hand().row() != @hand.row()
+
+pub live verdict = judge(@shown)
 pub live row = @verdict.row
+
+pub fn show_held(tile_and_spot: (Tile, Spot)?) { @held = tile_and_spot }
 
 pub fn earlier_points(name: Str) -> Int { @slot.value.earlier(name).total }
 
@@ -72,12 +82,12 @@ pub fn place(tile: Tile, spot: Spot) -> ignorable Bool {
 
 // Sends a tile from the rack to the end of the password, or back again.
 pub fn toggle(tile: Tile) -> ignorable Bool {
-  is_used = @row.has(tile)
+  is_used = @hand.row().has(tile)
   place(tile, if is_used { :rack(hand_size) } else { :row(hand_size) })
 }
 
 pub fn clear_row() {
-  for tile in copy @row {
+  for tile in copy @hand.row() {
     if not toggle(tile) { return }
   }
 }

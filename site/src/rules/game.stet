@@ -1,7 +1,7 @@
 // A game: every player has a round at each of three sign-up forms, and the highest total wins.
 import json { Json }
 import ./dealer { deal }
-import ./hand { Hand }
+import ./hand { Hand, Spot, is_placed }
 import ./requirements { are_met }
 import ./round { Move, Points, Round }
 import ./solver { is_arrangement }
@@ -184,6 +184,21 @@ pub spec fn is_tried(was: Game, attempt: Attempt, now: Game) -> Bool {
   now.tries is some(after)
     and is_attempted(before, attempt, was.round, after)
     and now == Game { ..was, tries: now.tries }
+}
+
+// The game as it would be with this tile put down there, which is what's on show while it's held.
+pub fn Game.with_placed(self, tile: Tile, spot: Spot) -> Game {
+  claim if @round.stage == :open or @tries?.progress == :arranging {
+    is_placed(@hand(), tile, spot, result.hand())
+  }
+
+  // It's judged by the same requirements, and a try is still blind.
+  claim result.round.requirements == @round.requirements and result.round.stage == @round.stage
+  claim result.tries?.progress == @tries?.progress
+
+  var game = copy self
+  if @tries is none { game.play(:place(tile, spot)) } else { game.attempt(:place(tile, spot)) }
+  game
 }
 
 pub fn Game.deal_next(edit self) {

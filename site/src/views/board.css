@@ -1,5 +1,22 @@
-header { display: flex; flex-wrap: wrap; align-items: end; gap: 0.4rem }
+header { position: relative; display: flex; flex-wrap: wrap; align-items: end; gap: 0.4rem }
 h3 { flex: auto }
+
+/* This lies over the heading, so that no tile moves when one is lifted. */
+.how-to-drop {
+  position: absolute;
+  inset: 0 4.2rem 0 0;
+  display: grid;
+  align-content: center;
+  margin: 0;
+  padding: 0 0.6rem;
+  border-radius: 10px;
+  background: var(--ink);
+  color: white;
+  font-size: clamp(0.75rem, 2vw, 0.95rem);
+  font-weight: 700;
+  line-height: 1.1;
+  pointer-events: none;
+}
 
 .tray { position: relative; border: var(--outline); border-radius: 16px }
 .password { margin-bottom: 0.6vw; background: white; box-shadow: inset 0 4px 0 #221a3d14 }

@@ -1,6 +1,7 @@
 // The password field and the rack, between which tiles are tapped or dragged.
 import extra/sortable
 import ../art/tile { TileArt }
+import ../rules/hand { Spot }
 import ../rules/tiles { Tile }
 import ../state
 import ./exchange { ExchangeButton }
@@ -9,26 +10,34 @@ import ./give_up { GiveUpButton }
 const row_list = 0
 const rack_list = 1
 
-fn drop_tile(move: sortable.Move<Tile>) {
-  index = move.to.index
-  state.place(move.id, if move.to.list == row_list { :row(index) } else { :rack(index) })
+fn spot_of(gap: sortable.Place) -> Spot {
+  if gap.list == row_list { :row(gap.index) } else { :rack(gap.index) }
 }
 
 pub view Board() {
-  live lists: List<List<Tile>> = [state.row, state.hand.rack()]
+  live lists: List<List<Tile>> = [state.hand.row(), state.hand.rack()]
   live board = sortable.board(
     @lists,
     tile => tile,
     tile => tile.label(),
     flow: :across,
-    on.move: drop_tile(value),
+    on.move: state.place(value.id, spot_of(value.to)),
   )
+
+  task report_held_tile {
+    restart on @board.planned
+
+    state.show_held(@board.planned.map(move => (move.id, spot_of(move.to))))
+  }
 
   <header>
     <h3>"Choose a password, {state.game.players[state.game.active_seat()]}"</h3>
     <button class="minor" disabled={state.row.is_empty()} on.click={state.clear_row()}>
       "Clear"
     </button>
+    if @board.holding is not none and not @board.is_pressed {
+      <p class="how-to-drop">"To put the tile down, press Space or click its dots again."</p>
+    }
   </header>
   <div class="tray password">
     if @board.rows(row_list).is_empty() {

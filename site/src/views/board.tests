@@ -1,5 +1,5 @@
 import random
-import test_tabs { BrowserTab, css, wait }
+import test_tabs { BrowserTab, css, open_tab, wait }
 import ../playing {
   click_on, draw_with, give_up, lift, open_deal, open_game, open_goat_form, piece, read_scores,
   tap_tiles, tiles_in, type_row,
@@ -98,6 +98,18 @@ test "a row that a lifted tile has broken isn't ticked, banked or multiplied" {
   expect tab.texts(css(".tally")) == ["2 of 2 met"]
   tab.click("Bank it")
   expect tiles_in(tab, ".banked-row") == "green cat, green goat, red E"
+}
+
+test "a tile that's left lifted isn't held in the try that another tab starts" {
+  set_time_limit(120s)
+  tab = open_goat_form()
+  lift(tab, "green 2", "up")
+  expect tab.is_visible(how_to_drop)
+  give_up(open_tab("/"))
+  expect tab.is_visible("Bo's try.") and not tab.is_visible(how_to_drop)
+  expect row_on_show(tab).is_empty()
+  lift(tab, "green cat", "up space")
+  expect tiles_in(tab, ".password") == "green cat"
 }
 
 const dealt: List<Text> = [

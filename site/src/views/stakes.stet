@@ -3,12 +3,17 @@ import ../art/coins { Coins }
 import ../rules/tries { call_prize, hack_prize }
 import ../state
 
+// A press on a waiting button takes the focus from the lifted tile, which Space and Escape need.
+fn refocus_lifted_tile() {
+  if state.is_row_unsaved { Window.focus_match(".lifted .sortable-handle", 0) }
+}
+
 pub view Stakes() {
   live pot = state.round.pot.with_commas()
-  live is_passing = state.round.is_passing()
+  live is_ready = state.round.is_passing() and not state.is_row_unsaved
   live has_more = state.round.next_requirement() is not none
 
-  <section class="panel stakes" aria-label="The pot">
+  <section class="panel stakes" aria-label="The pot" on.pointerup={refocus_lifted_tile()}>
     <div class="heap"><Coins stacks={state.round.requirements.size}/></div>
     <div class="amount">
       <h3>"The pot"</h3>
@@ -17,7 +22,7 @@ pub view Stakes() {
     <button
       class="chunky gold"
       aria-label="Bank it"
-      disabled={not @is_passing}
+      disabled={not @is_ready}
       on.click={state.play(:bank)}
     >
       "Bank it"
@@ -28,7 +33,7 @@ pub view Stakes() {
       key={@pot}
       class="chunky pink"
       aria-label="One more"
-      disabled={not (@is_passing and @has_more)}
+      disabled={not (@is_ready and @has_more)}
       on.click={state.play(:draw)}
     >
       "One more"
@@ -44,7 +49,7 @@ pub view Prize() {
   live prize = hack_prize(state.round.pot).with_commas()
 
   // Each friend gets new buttons, so that Stet drops the second half of a double click.
-  <section key={state.game.active_seat()} class="panel stakes" aria-label="The prize">
+  <section key={state.game.active_seat()} class="panel stakes" aria-label="The prize" on.pointerup={refocus_lifted_tile()}>
     <div class="heap"><Coins stacks={state.round.requirements.size}/></div>
     <div class="amount">
       <h3>"The prize"</h3>
@@ -53,7 +58,7 @@ pub view Prize() {
     <button
       class="chunky gold"
       aria-label="Hack it"
-      disabled={state.row.is_empty()}
+      disabled={state.row.is_empty() or state.is_row_unsaved}
       on.click={state.attempt(:hack)}
     >
       "Hack it"
