@@ -49,7 +49,12 @@ pub view Prize() {
   live prize = hack_prize(state.round.pot).with_commas()
 
   // Each friend gets new buttons, so that Stet drops the second half of a double click.
-  <section key={state.game.active_seat()} class="panel stakes" aria-label="The prize" on.pointerup={refocus_lifted_tile()}>
+  <section
+    key={state.game.active_seat()}
+    class="panel stakes"
+    aria-label="The prize"
+    on.pointerup={refocus_lifted_tile()}
+  >
     <div class="heap"><Coins stacks={state.round.requirements.size}/></div>
     <div class="amount">
       <h3>"The prize"</h3>

@@ -1,7 +1,7 @@
 import test_tabs { css, wait }
 import ../playing {
   call_impossible, covers_a_tile, draw_with, fall_behind, give_up, is_in_sight, open_deal,
-  open_game, seven_draws, tap_tiles, tiles_in, type_row,
+  open_game, open_goat_form, seven_draws, tap_tiles, tiles_in, type_row,
 }
 
 with test_tabs
@@ -137,4 +137,32 @@ test "on a phone, the tiles and the prize are in sight in a try at eight require
   expect tab.texts(css(".pot")) == ["960"]
   expect is_in_sight(tab, ".briefing, .piece, .pot", 760) and not covers_a_tile(tab, ".stakes")
   expect not tab.overflows_horizontally(css("html"))
+}
+
+const pot_and_buttons = ".pot, .stakes button"
+
+test "in a small laptop's window, the pot or prize and its buttons are in sight, beside every tile" {
+  set_time_limit(120s)
+  (width, height) = each((1366, 625), (1280, 600), (1366, 560), (1366, 650))
+  tab = open_deal(3)
+  tab.set_reduced_motion(true)
+  tab.resize(width, height)
+  type_row(tab, "cgb")
+  expect is_in_sight(tab, pot_and_buttons, height) and is_in_sight(tab, ".piece", height)
+  expect not covers_a_tile(tab, ".stakes")
+  give_up(tab)
+  expect tab.is_visible("The prize") and is_in_sight(tab, pot_and_buttons, height)
+  expect not covers_a_tile(tab, ".stakes")
+}
+
+test "on a phone, the message after an exchange can be read, and covers neither pot nor tiles" {
+  set_time_limit(120s)
+  tab = open_goat_form()
+  tab.set_reduced_motion(true)
+  tab.resize(390, 760)
+  for button in ["Exchange (2 left)", "Throw away green cat", "Draw a letter"] { tab.click(button) }
+  expect tab.is_visible("You traded the green cat for the green H.")
+  expect is_in_sight(tab, ".toast", 760) and is_in_sight(tab, pot_and_buttons, 760)
+  expect not tab.bounding_box(css(".toast")).overlaps(tab.bounding_box(css(".stakes")))
+  expect not covers_a_tile(tab, ".toast")
 }
