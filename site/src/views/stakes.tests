@@ -1,4 +1,4 @@
-import test_tabs { css, wait }
+import test_tabs { BrowserTab, css, wait }
 import ../playing {
   call_impossible, covers_a_tile, draw_with, fall_behind, give_up, is_in_sight, open_deal,
   open_game, open_goat_form, seven_draws, tap_tiles, tiles_in, type_row,
@@ -165,4 +165,50 @@ test "on a phone, the message after an exchange can be read, and covers neither 
   expect is_in_sight(tab, ".toast", 760) and is_in_sight(tab, pot_and_buttons, 760)
   expect not tab.bounding_box(css(".toast")).overlaps(tab.bounding_box(css(".stakes")))
   expect not covers_a_tile(tab, ".toast")
+}
+
+// Says what's out of sight or under a message, of all that has to be seen in a window of this size.
+fn hidden_in(tab: BrowserTab, width: Int, height: Int) -> List<Text> {
+  messages = tab.bounding_boxes(css(".toast, #notices p"))
+  needed: List<Text> = if height >= 560 { [".pot", ".stakes button"] } else { [".pot"] }
+  needed
+    .filter(selector => {
+      not is_in_sight(tab, selector, height)
+        or tab.bounding_boxes(css(selector)).any(box => messages.any(it => it.overlaps(box)))
+    })
+    .map(selector => "{selector} at {width} by {height}")
+}
+
+test "in any window, however full or far scrolled, the pot is in sight with no message over it" {
+  set_time_limit(120s)
+  (is_full, is_try) = (each(false, true), each(false, true))
+  names: List<Text> = if is_full { List.filled_by(6, i => "Anna Magdalen{i}") } else { ["A", "B"] }
+  tab = open_deal(3, players: names)
+  tab.set_reduced_motion(true)
+  if is_full {
+    draw_with(tab, seven_draws)
+    tab.visit("/?deal=12")
+  }
+
+  tab.set_storage_full(true)
+  for (left, tile) in [(2, "green cat"), (1, "red E")] {
+    for button in ["Exchange ({left} left)", "Throw away {tile}", "Draw a letter"] {
+      tab.click(button)
+    }
+  }
+
+  if is_try { give_up(tab) }
+  var hidden = List<Text>()
+  for width in [320, 390, 700, 896, 897, 1100, 1366] {
+    for height in [320, 543, 544, 560, 650, 735, 736, 800, 900, 1100] {
+      tab.resize(width, height)
+      for distance in [9999.0, -9999.0] {
+        tab.scroll_by(css("html"), 0.0, distance)
+        hidden.append(hidden_in(tab, width, height))
+      }
+    }
+  }
+
+  expect tab.count(css(".toast")) == 2 and tab.count(css("#notices p")) == 1
+  expect hidden == []
 }
