@@ -208,8 +208,9 @@ row, Bank it, One more and Hack it wait until it's put down. For a lifted tile, 
 - A new game's scores start at 0, and the vault keeps every point by name, whatever its capitals.
 - Tabs share one game. A press in a tab that has missed another's move does nothing but bring it up
   to date, and it says so.
-- The pot, or a try's prize, stays in sight while tiles are being arranged. On a phone that's on
-  its side, just the amount does, at the top.
+- The pot, or a try's prize, stays in sight with its buttons while tiles are being arranged, and
+  messages keep clear of it. In a small laptop's window, it's above the requirements. In one that's
+  under 544 pixels high, such as a phone on its side, just the amount stays, at the top.
 - A dare repeats the hands turn by turn. Its requirements still depend on the rows that you make.
 
 ## The code

@@ -8,10 +8,12 @@
 
 .pot { margin: 0; font-size: 2.3rem; font-weight: 900; line-height: 1.1; animation: pop 0.4s }
 
-/* On a narrow screen this is below the list, which mustn't push it out of sight. */
-@media (max-width: 56rem) and (min-height: 34rem) {
-  .stakes { position: sticky; bottom: 0.7rem; z-index: 1 }
+/* Neither what's above this nor scrolling may take it out of sight. */
+@media (min-height: 34rem) {
+  .stakes { position: sticky; inset-block: 0.7rem; z-index: 1 }
+}
 
+@media (max-width: 56rem) and (min-height: 34rem) {
   /* Until there's a choice to make it shrinks to a line, which leaves room to read the failures. */
   .stakes:not(:has(:enabled)) {
     padding-block: 0.2rem;
@@ -49,10 +51,12 @@
   .amount .pot { font-size: 1.2rem }
 }
 
-@media (max-width: 34rem) {
+/* It's narrow on a phone, and above the list in a small laptop's window. */
+@media (max-width: 34rem), (width > 56rem) and (34rem <= height < 46rem) {
   .stakes { grid-template-columns: auto 1fr 1fr; gap: 0.5rem; padding: 0.5rem 0.6rem 0.7rem }
   .heap { display: none }
   .pot { font-size: 1.5rem }
+  .stakes button { font-size: clamp(1rem, 1.5vw, 1.25rem) }
 }
 
 @media (max-width: 34rem) and (height < 34rem) {

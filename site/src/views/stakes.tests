@@ -139,6 +139,7 @@ test "on a phone, the tiles and the prize are in sight in a try at eight require
   expect not tab.overflows_horizontally(css("html"))
 }
 
+const nine_draws = "{seven_draws} be29 beg29"
 const pot_and_buttons = ".pot, .stakes button"
 
 test "in a small laptop's window, the pot or prize and its buttons are in sight, beside every tile" {
@@ -180,13 +181,14 @@ fn hidden_in(tab: BrowserTab, width: Int, height: Int) -> List<Text> {
 }
 
 test "in any window, however full or far scrolled, the pot is in sight with no message over it" {
-  set_time_limit(120s)
+  set_time_limit(240s)
   (is_full, is_try) = (each(false, true), each(false, true))
   names: List<Text> = if is_full { List.filled_by(6, i => "Anna Magdalen{i}") } else { ["A", "B"] }
   tab = open_deal(3, players: names)
   tab.set_reduced_motion(true)
   if is_full {
-    draw_with(tab, seven_draws)
+    draw_with(tab, nine_draws)
+    tab.click("Clear")
     tab.visit("/?deal=12")
   }
 
@@ -211,4 +213,27 @@ test "in any window, however full or far scrolled, the pot is in sight with no m
 
   expect tab.count(css(".toast")) == 2 and tab.count(css("#notices p")) == 1
   expect hidden == []
+}
+
+test "each of seven tiles and ten requirements can be scrolled clear of the pot" {
+  set_time_limit(120s)
+  tab = open_deal(3)
+  tab.set_reduced_motion(true)
+  draw_with(tab, nine_draws)
+  for (width, height) in [(390, 560), (896, 560), (897, 560), (1366, 625), (1366, 736)] {
+    tab.resize(width, height)
+    tab.scroll_by(css("html"), 0.0, -9999.0)
+    var reached = Set<Int>()
+    for _ in 0..8 {
+      panel = tab.bounding_box(css(".stakes"))
+      for i, box in tab.bounding_boxes(css(".piece, .checklist li")) {
+        is_inside = box.y >= 0.0 and box.y + box.height <= F64(height)
+        if is_inside and not box.overlaps(panel) { reached.add(i) }
+      }
+
+      tab.scroll_by(css("html"), 0.0, 150.0)
+    }
+
+    expect reached.size == 17
+  }
 }
