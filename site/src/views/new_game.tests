@@ -1,5 +1,8 @@
 import test_tabs { css }
-import ../playing { bank_opening_pot, call_impossible, give_up, open_game, tap_tiles, tiles_in }
+import ../playing {
+  bank_opening_pot, call_impossible, give_up, open_deal, open_game, read_scores, read_vault, rename,
+  sign_up, tap_tiles, tiles_in,
+}
 
 with test_tabs
 
@@ -40,4 +43,28 @@ test "there's room for six players" {
   tab.click("New game")
   for _ in 0..5 { tab.click("Add a friend") }
   expect not tab.is_visible("Add a friend")
+}
+
+test "a name with emoji that Rename accepted finds its line in a later game" {
+  set_time_limit(120s)
+  jess = "Jess 🎉🎉🎉🎉🎉"
+  tab = open_deal(3, players: ["Guest"])
+  bank_opening_pot(tab)
+  rename(tab, "Guest", jess)
+  sign_up(tab, ["Bo"])
+  sign_up(tab, [jess])
+  bank_opening_pot(tab)
+  expect read_vault(tab) == "{jess} 10 20"
+}
+
+test "a space before a name isn't counted, and one that's too long is refused in Rename's words" {
+  set_time_limit(120s)
+  tab = open_game()
+  sign_up(tab, [" Anna Magdalena"])
+  expect read_scores(tab) == "Anna Magdalena 0"
+  bank_opening_pot(tab)
+  sign_up(tab, ["Fifteen letters"])
+  expect tab.texts(css("dialog [role=alert]")) == ["A name can have at most 14 characters."]
+  tab.click("Cancel")
+  expect read_scores(tab) == "Anna Magdalena 10" and tab.is_visible("10 points banked")
 }
