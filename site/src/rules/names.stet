@@ -29,6 +29,11 @@ pub fn read_players(fields: [Text], known: [Text]) -> Players {
       and every i in 0..named.size { result[i] == named[i] or is_same(result[i], named[i]) }
   }
 
+  // A name that's too long is refused, as it is in a rename.
+  claim if succeeds and names_in(fields) returns named {
+    every name in named { name.char_count() <= 14 }
+  }
+
   // From one to six different names are always accepted.
   claim if fails and names_in(fields) returns named {
     not 1 <= named.size <= 6 or any i in 0..named.size {

@@ -68,3 +68,24 @@ test "a space before a name isn't counted, and one that's too long is refused in
   tab.click("Cancel")
   expect read_scores(tab) == "Anna Magdalena 10" and tab.is_visible("10 points banked")
 }
+
+test "both forms take a name of 14 characters whole and refuse one of 15, however it's written" {
+  set_time_limit(120s)
+  is_new_game = each(false, true)
+  tab = open_game()
+  var name = "Ada"
+  for letter in ["a", "é", "名", "🎉", "𝒜"] {
+    for (length, padding) in [(14, ""), (14, " \u{3000}"), (15, "")] {
+      typed = padding + letter.repeat(length) + padding
+      if is_new_game { sign_up(tab, [typed]) } else { rename(tab, name, typed) }
+      if length == 14 {
+        name = letter.repeat(14)
+      } else {
+        expect tab.texts(css("dialog [role=alert]")) == ["A name can have at most 14 characters."]
+        tab.click("Cancel")
+      }
+
+      expect read_scores(tab) == "{name} 0" and tab.count(css("dialog")) == 0
+    }
+  }
+}
