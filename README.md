@@ -25,7 +25,7 @@ player had had the new name since this game was dealt.
 - A name has at most 14 characters (Unicode code points), once the spaces around it are dropped. A
   longer one is refused, and so is a blank one, or another player's in this game, whatever its
   capitals. A refusal says why and keeps the form open. It changes nothing, and nor do Cancel and
-  Escape.
+  Escape. New game counts a name in the same way, and refuses a long one in the same words.
 - This game's pots and prizes move to the new name, and earlier games' points stay under the old
   one. Biggest pots go by the same rule. A line that's left with nothing goes.
 - A name that's only in the vault can be taken, and this game's points are added to its line. The
@@ -149,13 +149,13 @@ the limits under "Not kept" are accepted.
 
 **New game seats one to six different names in order, each with one line in the vault.**
 
-- Proved, of the names as they're read from the form: any one to six different ones are accepted,
-  and seated in order. No two share a line, and a name that has a line doesn't get a second.
+- Proved, of the names as they're read from the form: any one to six different ones of at most 14
+  characters are accepted, and seated in order, and a longer one is refused. No two share a line,
+  and a name that has a line doesn't get a second.
 - Only tested: reading the names from the fields, finding the vault's names, and which names count
   as the same, here and in a rename.
-- Two known bugs can still give a player a second line (see REVIEWS.md). The form can cut short a
-  long name that has emoji, or a space before it. And the game that replaces a damaged one seats
-  "Guest", even if the vault spells it "guest".
+- One known bug can still give a player a second line (see REVIEWS.md). The game that replaces a
+  damaged one seats "Guest", even if the vault spells it "guest".
 
 **A rename changes one player's name, and no seat, turn, try, tile, requirement or pot.**
 

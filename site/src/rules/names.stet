@@ -4,7 +4,7 @@ import ./game { Players }
 
 pub const max_name_length = 14
 
-pub type NameProblem = nobody | repeated(name: Text)
+pub type NameProblem = nobody | too_long | repeated(name: Text)
 pub type RenameProblem = blank | too_long | taken(name: Text)
 
 // Blank fields are skipped. A name in `known` keeps its old spelling, so that "ada" finds the
@@ -34,15 +34,16 @@ pub fn read_players(fields: [Text], known: [Text]) -> Players {
     every name in named { name.char_count() <= 14 }
   }
 
-  // From one to six different names are always accepted.
+  // From one to six different names that aren't too long are always accepted.
   claim if fails and names_in(fields) returns named {
     not 1 <= named.size <= 6 or any i in 0..named.size {
-      any j in 0..i { is_same(named[j], named[i]) }
+      named[i].char_count() > 14 or any j in 0..i { is_same(named[j], named[i]) }
     }
   }
 
   var players = List<Text>()
   names = names_in(fields)
+  if names.any(is_too_long) { fail NameProblem.too_long }
   for at, typed in names {
     invariant players.size == at
       and every i in 0..at { players[i] == names[i] or is_same(players[i], names[i]) }
@@ -65,7 +66,7 @@ pub fn read_new_name(typed: Str, seat: Size, players: [Text]) -> Text {
 
   name = unicode.trim(typed)
   if name.is_empty() { fail RenameProblem.blank }
-  if name.char_count() > max_name_length { fail RenameProblem.too_long }
+  if is_too_long(name) { fail RenameProblem.too_long }
   for other, player in players {
     if other != seat and is_same(player, name) { fail RenameProblem.taken(name) }
   }
@@ -80,11 +81,14 @@ pub spec fn is_allowed(name: Str, seat: Size, players: [Text]) -> Bool {
     and every other in 0..players.size { other == seat or not is_same(players[other], name) }
 }
 
+fn is_too_long(name: Str) -> Bool { name.char_count() > max_name_length }
+
 pub fn is_same(one: Str, other: Str) -> Bool { unicode.name_key(one) == unicode.name_key(other) }
 
 expect read_players([" ada ", "", "Bo"], ["Ada"]) == ["Ada", "Bo"]
 expect read_players(["Émile", "émile"], []) fails :repeated("émile")
 expect read_players([" "], []) fails :nobody
+expect read_players(["Ann", "Fifteen letters"], []) fails :too_long
 
 expect read_new_name(" Dee\u{a0}", 0, ["Guest"]) == "Dee"
 expect read_new_name("Ann", 0, ["ann", "Bo"]) == "Ann"

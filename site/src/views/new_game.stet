@@ -5,6 +5,8 @@ import ../rules/game { Game, max_players }
 import ../rules/names { max_name_length, read_players }
 import ../state
 
+pub const too_long = "A name can have at most {max_name_length} characters."
+
 pub fn already_taken(name: Str) -> Text { "Sorry, the username “{name}” is already taken." }
 
 pub view NewGameDialog(on.close) {
@@ -15,6 +17,7 @@ pub view NewGameDialog(on.close) {
     players = read_players(@names, state.vault.keys()) catch found {
       @problem = match found {
         :nobody => "Somebody has to play. That's our only requirement."
+        :too_long => too_long
         :repeated(name) => already_taken(name)
       }
 
@@ -31,11 +34,11 @@ pub view NewGameDialog(on.close) {
         "Friends take turns on this device. Dealing ends the current game, and every banked "
         "point stays in the vault."
       </p>
+      // There's no maxlength, which would count spaces and each half of an emoji, and cut a name.
       for i in 0..@names.size {
         <input
           aria-label="Player {i + 1}"
           placeholder="A name, or leave it blank"
-          maxlength={max_name_length}
           autocomplete="off"
           autofocus={i == @names.size - 1}
           value={edit @names[i]}

@@ -1,9 +1,9 @@
 // The form that changes one player's name.
 import browser
 import widgets/dialog
-import ../rules/names { is_same, max_name_length, read_new_name }
+import ../rules/names { is_same, read_new_name }
 import ../state
-import ./new_game { already_taken }
+import ./new_game { already_taken, too_long }
 
 pub view RenameDialog(seat: Size, name: Str, on.close) {
   var typed: Text = name
@@ -24,7 +24,7 @@ pub view RenameDialog(seat: Size, name: Str, on.close) {
     _ = read_new_name(@typed, seat, state.game.players) catch found {
       @problem = match found {
         :blank => "A name can't be blank. Even we draw the line somewhere."
-        :too_long => "A name can have at most {max_name_length} characters."
+        :too_long => too_long
         :taken(wanted) => already_taken(wanted)
       }
 
