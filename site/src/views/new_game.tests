@@ -89,3 +89,13 @@ test "both forms take a name of 14 characters whole and refuse one of 15, howeve
     }
   }
 }
+
+test "an invisible copy of a name is refused, and an invisible name is a blank field" {
+  set_time_limit(120s)
+  tab = open_game(players: ["Ann", "Bo"])
+  sign_up(tab, ["Bo", "Bo\u{200b}"])
+  expect tab.count(css("dialog")) == 1 and tab.has_text(css("dialog"), "is already taken.")
+  tab.type("Player 2", "\u{200b}")
+  tab.click("Deal")
+  expect read_scores(tab) == "Bo 0"
+}

@@ -266,6 +266,25 @@ test "friends who swap names swap just this game's points, and capitals respell 
   expect read_vault(tab) == "ANN 20 30"
 }
 
+test "a name that can't be seen is blank, and an unseen character doesn't make a new name" {
+  set_time_limit(120s)
+  tab = open_deal(3, players: ["Ann", "Bo"])
+  for (typed, reason) in [
+    ("\u{200b}", "can't be blank"),
+    ("\u{3164}", "can't be blank"),
+    ("Bo\u{200b}", "is already taken"),
+    ("B\u{ad}o", "is already taken"),
+  ] {
+    rename(tab, "Ann", typed)
+    expect tab.count(css("dialog")) == 1 and tab.has_text(css("dialog [role=alert]"), reason)
+    tab.click("Cancel")
+  }
+
+  astronaut = "\u{1f469}\u{200d}\u{1f680}"
+  rename(tab, "Ann", astronaut)
+  expect read_scores(tab) == "{astronaut} 0, Bo 0"
+}
+
 test "How to play mentions renaming" {
   tab = open_tab("/")
   tab.click("How to play")
