@@ -26,6 +26,9 @@ player had had the new name since this game was dealt.
   longer one is refused, and so is a blank one, or another player's in this game, whatever its
   capitals. A refusal says why and keeps the form open. It changes nothing, and nor do Cancel and
   Escape. New game counts a name in the same way, and refuses a long one in the same words.
+- In both forms, characters that Unicode calls default ignorable, such as a zero-width space, don't
+  count in deciding whether a name is blank or the same as another. They stay in the name, so an
+  emoji shows whole, and count toward its 14. Look-alike letters are different.
 - This game's pots and prizes move to the new name, and earlier games' points stay under the old
   one. Biggest pots go by the same rule. A line that's left with nothing goes.
 - A name that's only in the vault can be taken, and this game's points are added to its line. The
@@ -153,7 +156,7 @@ the limits under "Not kept" are accepted.
   characters are accepted, and seated in order, and a longer one is refused. No two share a line,
   and a name that has a line doesn't get a second.
 - Only tested: reading the names from the fields, finding the vault's names, and which names count
-  as the same, here and in a rename.
+  as blank or as the same, here and in a rename.
 - One known bug can still give a player a second line (see REVIEWS.md). The game that replaces a
   damaged one seats "Guest", even if the vault spells it "guest".
 

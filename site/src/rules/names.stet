@@ -49,14 +49,22 @@ pub fn read_players(fields: [Text], known: [Text]) -> Players {
       and every i in 0..at { players[i] == names[i] or is_same(players[i], names[i]) }
 
     if players.any(name => is_same(name, typed)) { fail NameProblem.repeated(typed) }
-    players.push(known.first_where(name => is_same(name, typed)) else typed)
+
+    // An older vault may have two lines for one name, and then the one that was typed is meant.
+    players.push(
+      if known.has(typed) {
+        typed
+      } else {
+        known.first_where(name => is_same(name, typed)) else typed
+      }
+    )
   }
 
   Players.of(players) else fail NameProblem.nobody
 }
 
 fn names_in(fields: [Text]) -> List<Text> {
-  fields.map(field => Text(unicode.trim(field))).filter(name => not name.is_empty())
+  fields.map(field => Text(unicode.trim(field))).filter(name => not is_blank(name))
 }
 
 // The name keeps the capitals that were typed, so that a player can correct them.
@@ -65,7 +73,7 @@ pub fn read_new_name(typed: Str, seat: Size, players: [Text]) -> Text {
   claim if succeeds { result == unicode.trim(typed) }
 
   name = unicode.trim(typed)
-  if name.is_empty() { fail RenameProblem.blank }
+  if is_blank(name) { fail RenameProblem.blank }
   if is_too_long(name) { fail RenameProblem.too_long }
   for other, player in players {
     if other != seat and is_same(player, name) { fail RenameProblem.taken(name) }
@@ -76,19 +84,32 @@ pub fn read_new_name(typed: Str, seat: Size, players: [Text]) -> Text {
 
 // A new name isn't blank, has at most 14 characters, and isn't another player's.
 pub spec fn is_allowed(name: Str, seat: Size, players: [Text]) -> Bool {
-  name != ""
+  not is_blank(name)
     and name.char_count() <= 14
     and every other in 0..players.size { other == seat or not is_same(players[other], name) }
 }
 
 fn is_too_long(name: Str) -> Bool { name.char_count() > max_name_length }
 
-pub fn is_same(one: Str, other: Str) -> Bool { unicode.name_key(one) == unicode.name_key(other) }
+pub fn is_blank(name: Str) -> Bool { key_of(name).is_empty() }
+
+pub fn is_same(one: Str, other: Str) -> Bool { key_of(one) == key_of(other) }
+
+// What counts in a name. Characters that can't be seen stay in the name itself, for emoji's sake.
+fn key_of(name: Str) -> Text {
+  var seen = ""
+  for char in name.chars {
+    if not unicode.is_default_ignorable(char) { seen.push_char(char) }
+  }
+
+  unicode.name_key(seen)
+}
 
 expect read_players([" ada ", "", "Bo"], ["Ada"]) == ["Ada", "Bo"]
 expect read_players(["Émile", "émile"], []) fails :repeated("émile")
 expect read_players([" "], []) fails :nobody
 expect read_players(["Ann", "Fifteen letters"], []) fails :too_long
+expect read_players(["Bo"], ["Bo\u{200b}", "Bo"]) == ["Bo"]
 
 expect read_new_name(" Dee\u{a0}", 0, ["Guest"]) == "Dee"
 expect read_new_name("Ann", 0, ["ann", "Bo"]) == "Ann"

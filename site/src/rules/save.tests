@@ -348,3 +348,13 @@ test "points that a damaged vault has lost aren't taken from a name that the pla
   save.rename(0, "Ada")
   expect lines_of(save) == [("Cy", 40, 50)]
 }
+
+test "an older game of a name and its invisible copy opens, and a rename parts just their points" {
+  game = json.encode(after_banking().game).replace(`"Ada"`, "\"Bo\u{200b}\"")
+  vault = `{"Bo":{"total":50,"best_pot":40},"Bo\u200b":{"total":30,"best_pot":20}}`
+  var save = read_save(`{"game":` + game + `,"vault":` + vault + "}") else panic("it was lost")
+  save.rename(0, "Cy")
+  expect lines_of(save) == [("Bo", 40, 50), ("Bo\u{200b}", 20, 20), ("Cy", 10, 10)]
+  save.rename(1, "Bo")
+  expect lines_of(save) == [("Bo", 40, 70), ("Cy", 10, 10)]
+}

@@ -1,7 +1,7 @@
 // The form that changes one player's name.
 import browser
 import widgets/dialog
-import ../rules/names { is_same, read_new_name }
+import ../rules/names { is_blank, is_same, read_new_name }
 import ../state
 import ./new_game { already_taken, too_long }
 
@@ -10,8 +10,10 @@ pub view RenameDialog(seat: Size, name: Str, on.close) {
   var problem = ""
 
   // The form says beforehand whose line this game's points will join, and what will be left behind.
-  live namesake = state.vault.keys()
-    .first_where(known => { is_same(known, @typed) and not state.game.players.has(known) })
+  live namesake = state.vault.keys().first_where(known => {
+    not is_blank(known) and is_same(known, @typed) and not state.game.players.has(known)
+  })
+
   live staying = if is_same(name, @typed) { 0 } else { state.earlier_points(name) }
 
   fn rename() {
