@@ -140,6 +140,7 @@ fn Save.attempt(edit self, attempt: Attempt) {
     every name: Text { @banked(name) - old @banked(name) == prize_of(@game, name) }
   }
 
+  // They count as this game's.
   claim every name: Text { @earlier(name) == old @earlier(name) }
 
   if @game.is_turn_over() { return }
@@ -177,56 +178,14 @@ fn Save.rename(edit self, seat: Size, typed: Text) {
   (kept, won) = (@earlier(old_name), @this_game(old_name))
   @game.rename(seat, name)
   if @shares.swap_remove(old_name) is not none { @vault[old_name] = kept }
-  spec rest = @vault
-  prove every other: Text { rest.has(other) == (old @vault).has(other) }
-  prove all_points(rest) + won.total == all_points(old @vault)
-  prove every other, line in rest {
-    if other == old_name or is_same(other, name) { line == (old self).earlier(other) }
-  }
 
   // A line that's left with nothing gives its place to the new name.
   @vault = with_line_moved(@vault, if kept == Account {} { old_name } else { name }, name)
-  prove if rest.has(name) { is_same(name, name) }
-  prove every other, _ in @shares { rest.has(other) and other != old_name }
+
+  // No other player's line was joined, so their shares still fit.
   prove every other, _ in @shares { not is_same(other, name) }
-  prove not @shares.has(name)
-  prove every other, _ in @shares { @vault.get(other) == (old @vault).get(other) }
   prove are_shares_of(@shares, @game.players, @vault)
-  spec joined = @vault.get(name) else Account {}
-  prove joined.best_pot == 0 or any other, _ in old @vault {
-    is_same(other, name) and joined.best_pot == (old self).earlier(other).best_pot
-  }
-
-  prove every other, _ in old @vault {
-    if is_same(other, name) {
-      joined.total >= (old self).earlier(other).total
-        and joined.best_pot >= (old self).earlier(other).best_pot
-    }
-  }
-
-  prove @game.players[seat] == name and @game.players.has(name)
-  spec (moved, others) = (@vault, @shares)
   if won != Account {} { deposit(edit @vault, edit @shares, name, won) }
-  prove every other: Text {
-    other == name
-      or (@vault.get(other) == moved.get(other) and @shares.get(other) == others.get(other))
-  }
-
-  prove if won != Account {} {
-    @shares.get(name)
-        == Share { points: won.total, biggest: won.best_pot, earlier_biggest: joined.best_pot }
-      and @vault.get(name) is some(line)
-      and line.total == joined.total + won.total
-      and line.best_pot == max(joined.best_pot, won.best_pot)
-  }
-
-  prove are_shares_of(@shares, @game.players, @vault)
-  prove @earlier(name) == joined
-  prove every other: Text {
-    other == name
-      or @earlier(other) == (old self).earlier(other)
-      or ((old @vault).has(other) and is_same(other, name))
-  }
 }
 
 spec fn follows_rename(was: Save, seat: Size, name: Str, now: Save) -> Bool {
@@ -273,8 +232,8 @@ spec fn is_share_moved(was: Save, from: Str, to: Str, now: Save) -> Bool {
     }
 }
 
-// The old name's line and any that the new name has, in whatever capitals, become one line under
-// the new name, with all of their points and the biggest of their pots. No other line changes.
+// The line of `from` and any that `to` has, however it's spelled, become one line under `to`, with
+// all of their points and the biggest of their pots. No other line changes.
 spec fn is_line_moved(
   was: Map<Text, Account>,
   from: Str,

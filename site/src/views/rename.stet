@@ -11,7 +11,7 @@ pub view RenameDialog(seat: Size, name: Str, on.close) {
 
   // The form says beforehand whose line this game's points will join, and what will be left behind.
   live namesake = state.vault.keys().first_where(known => {
-    not is_blank(known) and is_same(known, @typed) and not state.game.players.has(known)
+    is_same(known, @typed) and not is_blank(known) and not state.game.players.has(known)
   })
 
   live staying = if is_same(name, @typed) { 0 } else { state.earlier_points(name) }
