@@ -137,6 +137,8 @@ the limits under "Not kept" are accepted.
   - The vault goes if the site's data is cleared, by the player or by the browser.
   - While storage is full, new points are only in that tab, and a notice says so. They go if it's
     closed or reloaded before there's room, or if another tab saves first.
+  - If the browser blocks the site's storage, nothing is saved, and points last only until the tab
+    is closed or reloaded. A notice says so, but doesn't come back once it's dismissed.
   - Browsers have no lock on storage, so two tabs that save within a few milliseconds could lose one
     change.
   - Damage to a player's own entry, or a save that's cut off before it, can lose their points. Text
