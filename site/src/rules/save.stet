@@ -183,7 +183,10 @@ fn Save.rename(edit self, seat: Size, typed: Text) {
   @vault = with_line_moved(@vault, if kept == Account {} { old_name } else { name }, name)
 
   // No other player's line was joined, so their shares still fit.
+  prove every other, _ in @shares { (old @vault).has(other) and other != old_name }
   prove every other, _ in @shares { not is_same(other, name) }
+  prove not @shares.has(name) and @game.players.has(name)
+  prove every other, _ in @shares { @vault.get(other) == (old @vault).get(other) }
   prove are_shares_of(@shares, @game.players, @vault)
   if won != Account {} { deposit(edit @vault, edit @shares, name, won) }
 }
