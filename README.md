@@ -41,8 +41,8 @@ player had had the new name since this game was dealt.
 There are two limits:
 
 - Earlier games that were played under a misspelled name stay there.
-- An older or damaged save keeps its totals, but may not tell which biggest pot was earlier. If the
-  game in it is renamed, each name gets the biggest that it could have had, which may be too high.
+- An older or damaged save keeps its totals, but may not tell which biggest pot was earlier. If a
+  player is renamed in its game, each name gets the biggest that it could have had.
 
 ## Hacking a form
 
