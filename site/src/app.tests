@@ -1,5 +1,8 @@
 import test_tabs { css, open_tab, wait }
-import ./playing { give_up, open_game, piece, tiles_in, type_row }
+import ./playing {
+  draw_with, give_up, lay_three_tiles, nine_draws, open_game, piece, read_results,
+  skip_to_last_form, tiles_in, trade_buttons, type_row,
+}
 import ./rules/requirements { Requirement }
 
 with test_tabs
@@ -11,11 +14,8 @@ test "a real deal can be played to its tenth requirement on a phone, and everyth
   tab = open_tab("/?deal=3")
   tab.resize(360, 700)
   tab.click("Take the dare")
-  for keys in "cgb cge cgeb29 c9geb2 9geb2 9ge2b 9e2b be29 beg29".words() {
-    type_row(tab, keys)
-    tab.click("One more")
-    tab.click("Clear")
-  }
+  draw_with(tab, nine_draws)
+  tab.click("Clear")
 
   // Eight of the nine draws were doubles and one was a triple: 10 × 256 × 3.
   type_row(tab, "bge29")
@@ -32,7 +32,7 @@ test "a real deal can be played to its tenth requirement on a phone, and everyth
     give_up(tab)
   }
 
-  expect tab.texts(css("tbody td, tbody th")).join(" ") == "Guest 7,680 0 0 7,680"
+  expect read_results(tab) == "Guest 7,680 0 0 7,680"
   table = tab.bounding_box(css("table"))
   expect table.x + table.width <= 360.0
 }
@@ -52,12 +52,8 @@ test "a double click on the last Bank it leaves the results showing" {
   tab = open_game()
   tab.set_reduced_motion(true)
   tab.resize(390, each(640, 680, 720, 760))
-  for _ in 0..2 {
-    give_up(tab)
-    tab.click("Next form")
-  }
-
-  for _ in 0..3 { tab.click(css(".rack li:first-child .piece")) }
+  skip_to_last_form(tab)
+  lay_three_tiles(tab)
   tab.double_click("Bank it")
   expect tab.is_visible("You got away with 10 points!")
 }
@@ -90,7 +86,7 @@ test "a double click on a button does just what a single one does" {
     ["Bank it", "Next form"],
     ["Give up", "Keep trying"],
     ["Give up", "Yes, give up"],
-    ["Exchange (2 left)", "Throw away red A", "Draw a letter"],
+    trade_buttons(2, "red A", "a letter"),
     ["Exchange (2 left)", "Keep my tiles"],
     ["How to play", "Got it"],
     ["Vault", "Close"],

@@ -95,17 +95,35 @@ pub fn lift(tab: BrowserTab, label: Str, keys: Str) {
   for key in keys.words() { tab.press(key) }
 }
 
-// Clicks where one of the pot's buttons is, as a person can even if it's disabled.
-pub fn click_on(tab: BrowserTab, button: Str) {
+// `tab.click` fails the test if a button is disabled, though a person can still click there. This
+// aims at one of the pot's buttons through its panel, so it clicks either way.
+pub fn click_even_if_disabled(tab: BrowserTab, button: Str) {
   (box, panel) = (tab.bounding_box(button), tab.bounding_box(css(".stakes")))
   tab.point_at(css(".stakes"), box.x - panel.x + 30.0, box.y - panel.y + 15.0)
   tab.pointer_down()
   tab.pointer_up()
 }
 
+// The buttons that make an exchange, while there are this many left.
+pub fn trade_buttons(left: Int, tile: Str, pile: Str) -> List<Text> {
+  ["Exchange ({left} left)", "Throw away {tile}", "Draw {pile}"]
+}
+
+pub fn trade(tab: BrowserTab, left: Int, tile: Str, pile: Str) {
+  for button in trade_buttons(left, tile, pile) { tab.click(button) }
+}
+
 pub fn give_up(tab: BrowserTab) {
   tab.click("Give up")
   tab.click("Yes, give up")
+}
+
+// Takes a lone player from the first form to the third, with nothing banked.
+pub fn skip_to_last_form(tab: BrowserTab) {
+  for _ in 0..2 {
+    give_up(tab)
+    tab.click("Next form")
+  }
 }
 
 // The wait keeps this from being taken for the second half of a double click.
@@ -134,8 +152,12 @@ pub fn open_green_form(players: Players = ["Ann", "Bo", "Cy"], browser: Str = "t
 }
 
 // Any three tiles meet the first requirement, whatever was dealt.
-pub fn bank_opening_pot(tab: BrowserTab) {
+pub fn lay_three_tiles(tab: BrowserTab) {
   for _ in 0..3 { tab.click(css(".rack li:first-child .piece")) }
+}
+
+pub fn bank_opening_pot(tab: BrowserTab) {
+  lay_three_tiles(tab)
   tab.click("Bank it")
 }
 
@@ -164,6 +186,11 @@ pub fn read_vault(tab: BrowserTab) -> Text {
 
 pub fn read_scores(tab: BrowserTab) -> Text { tab.texts(css(".scores li")).join(", ") }
 
+// Gives each player's name and points in the table at the end of a game.
+pub fn read_results(tab: BrowserTab) -> Text {
+  tab.texts(css(".results tbody td, .results tbody th")).join(" ")
+}
+
 // Gives the tab another browser's save without telling it, as if it had been frozen meanwhile.
 pub fn fall_behind(tab: BrowserTab, other: BrowserTab) {
   tab.store(:unsent, "save", other.stored(:unsent, "save"), is_heard: false)
@@ -182,3 +209,6 @@ pub fn covers_a_tile(tab: BrowserTab, selector: Str) -> Bool {
 
 // These rows take the first form of deal 3 to eight requirements, and a pot of 1,920.
 pub const seven_draws = "cgb cge cgeb29 c9geb2 9geb2 9ge2b 9e2b"
+
+// Two more take it to all ten.
+pub const nine_draws = "{seven_draws} be29 beg29"

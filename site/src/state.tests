@@ -1,22 +1,21 @@
 // A tab that was frozen, or kept for the Back button, hasn't heard what the others have saved.
 import test_tabs { css, open_tab, wait }
-import ./playing { bank_opening_pot, fall_behind, give_up, open_game, piece, tap_tiles, tiles_in }
+import ./playing {
+  bank_opening_pot, fall_behind, give_up, open_game, piece, read_scores, sign_up, skip_to_last_form,
+  tap_tiles, tiles_in, trade, trade_buttons,
+}
 
 with test_tabs
 
 test "an old tab's Play again doesn't wipe the scores of a game that has begun since" {
   tab = open_game()
-  for _ in 0..2 {
-    give_up(tab)
-    tab.click("Next form")
-  }
-
+  skip_to_last_form(tab)
   give_up(tab)
   other = open_game(players: ["Bo", "Cy"], browser: "other")
   bank_opening_pot(other)
   fall_behind(tab, other)
   tab.click("Play again")
-  expect tab.texts(css(".scores li")) == ["Bo 10", "Cy 0"]
+  expect read_scores(tab) == "Bo 10, Cy 0"
 }
 
 test "an old tab's New game doesn't give a known player a second account" {
@@ -24,12 +23,10 @@ test "an old tab's New game doesn't give a known player a second account" {
   other = open_game(players: ["Bo"], browser: "other")
   bank_opening_pot(other)
   fall_behind(tab, other)
-  tab.click("New game")
-  tab.type("Player 1", "bo")
-  tab.click("Deal")
+  sign_up(tab, ["bo"])
   expect tab.is_visible("Another tab had moved on, so nothing was changed.")
   tab.click("Deal")
-  expect tab.texts(css(".scores li")) == ["Bo 0"]
+  expect read_scores(tab) == "Bo 0"
 }
 
 test "an old tab's Clear doesn't put tiles into the password" {
@@ -47,7 +44,7 @@ test "an old tab doesn't announce an exchange that wasn't made" {
   other = open_game(browser: "other")
   tap_tiles(other, "red A")
   fall_behind(tab, other)
-  for button in ["Exchange (2 left)", "Throw away red goat", "Draw a digit"] { tab.click(button) }
+  trade(tab, 2, "red goat", "a digit")
   expect tab.is_visible("Exchange (2 left)") and not tab.has_text(css("body"), "You traded")
 }
 
@@ -61,7 +58,7 @@ test "whatever is pressed in an old tab, the newer save is left as it is, and th
     ([], ["Bank it"]),
     ([], ["One more"]),
     ([], ended),
-    ([], ["Exchange (2 left)", "Throw away red goat", "Draw a digit"]),
+    ([], trade_buttons(2, "red goat", "a digit")),
     ([], ["New game", "Deal"]),
     ([], ["Take the dare"]),
     ([], ["Rename Ada", "Rename"]),
@@ -78,7 +75,7 @@ test "whatever is pressed in an old tab, the newer save is left as it is, and th
   fall_behind(tab, other)
   for button in presses { tab.click(button) }
   expect tab.stored(:unsent, "save") == other.stored(:unsent, "save")
-  expect tab.texts(css(".scores li")) == other.texts(css(".scores li"))
+  expect read_scores(tab) == read_scores(other)
 }
 
 test "whenever storage fills, and for however long, it holds what's on show soon after there's room" {

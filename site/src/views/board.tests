@@ -1,8 +1,8 @@
 import random
 import test_tabs { BrowserTab, css, open_tab, wait }
 import ../playing {
-  click_on, draw_with, give_up, lift, open_deal, open_game, open_goat_form, piece, read_scores,
-  tap_tiles, tiles_in, type_row,
+  click_even_if_disabled, draw_with, give_up, lift, open_deal, open_game, open_goat_form, piece,
+  read_scores, tap_tiles, tiles_in, type_row,
 }
 
 with test_tabs
@@ -75,7 +75,7 @@ test "a try waits for a lifted tile to be put down, and the page says how" {
   give_up(tab)
   type_row(tab, "cb")
   lift(tab, "green 2", "up")
-  click_on(tab, "Hack it")
+  click_even_if_disabled(tab, "Hack it")
   expect not tab.is_visible("Hack failed")
   expect tab.is_visible("Bo's try.") and tab.is_visible(how_to_drop)
   expect tab.count(css(".mark, .complaint, .failed, .blamed, .tally")) == 0
@@ -92,7 +92,7 @@ test "a row that a lifted tile has broken isn't ticked, banked or multiplied" {
   type_row(tab, "be")
   lift(tab, "green goat", "left")
   expect tab.texts(css(".failed .demand")) == ["Any goat must be beside a red tile."]
-  click_on(tab, each("Bank it", "One more"))
+  click_even_if_disabled(tab, each("Bank it", "One more"))
   expect read_scores(tab) == "Ann 0" and tab.texts(css(".pot")) == ["20"]
   tab.press("escape")
   expect tab.texts(css(".tally")) == ["2 of 2 met"]
@@ -161,12 +161,12 @@ test "wherever a tile is held, the marks and the buttons go by the row on show, 
     row = row_on_show(tab)
     expect tab.texts(css(".failed .demand")) == if is_try { [] } else { broken_by(row) }
 
-    click_on(tab, button)
+    click_even_if_disabled(tab, button)
     if tab.is_visible(how_to_drop) {
       expect tab.count(css(".outcome")) == 0 and tab.count(css(".demand")) == 2
       tab.press("space")
       wait(1s)
-      click_on(tab, button)
+      click_even_if_disabled(tab, button)
     }
 
     works = broken_by(row).is_empty()

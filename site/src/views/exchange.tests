@@ -1,13 +1,7 @@
-import test_tabs { BrowserTab, wait }
-import ../playing { give_up, open_game, tap_tiles, tiles_in }
+import test_tabs { wait }
+import ../playing { give_up, open_game, tap_tiles, tiles_in, trade }
 
 with test_tabs
-
-fn trade(tab: BrowserTab, left: Int, tile: Str, pile: Str) {
-  tab.click("Exchange ({left} left)")
-  tab.click("Throw away {tile}")
-  tab.click("Draw {pile}")
-}
 
 test "there are two exchanges, and a reload doesn't bring them back" {
   tab = open_game()

@@ -1,7 +1,7 @@
 import test_tabs { BrowserTab, css, open_tab, wait }
 import ../playing {
   call_impossible, fall_behind, give_up, hack_with, is_in_sight, open_deal, open_goat_form,
-  open_green_form, piece, read_scores, read_vault, tap_tiles, tiles_in, type_row,
+  open_green_form, piece, read_scores, read_vault, tap_tiles, tiles_in, trade, type_row,
 }
 
 with test_tabs
@@ -110,7 +110,7 @@ test "a friend is told of the calls so far, which a failed row isn't one of" {
 test "a try has the tiles that were held at the give-up, and none of the exchanges" {
   set_time_limit(120s)
   tab = open_green_form()
-  for button in ["Exchange (2 left)", "Throw away red 5", "Draw an animal"] { tab.click(button) }
+  trade(tab, 2, "red 5", "an animal")
   expect tab.texts(css(".content button.minor")) == ["Clear", "Exchange (1 left)", "Give up"]
   give_up(tab)
   call_impossible(tab)

@@ -20,7 +20,7 @@ test "friends take turns, and each keeps their own score" {
   expect tab.is_visible("Form 1 of 3") and tab.is_visible("Choose a password, Bo")
   bank_opening_pot(tab)
   tab.click("Pass to Ada")
-  expect tab.texts(css(".scores li")) == ["Ada 0", "Bo 10"] and tab.is_visible("Form 2 of 3")
+  expect read_scores(tab) == "Ada 0, Bo 10" and tab.is_visible("Form 2 of 3")
 }
 
 test "a game with no names or a repeated one is refused, and canceling keeps the old game" {

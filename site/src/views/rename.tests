@@ -1,8 +1,8 @@
 import test_tabs { css, open_tab }
 import ../playing {
-  bank_opening_pot, call_impossible, draw_with, fall_behind, give_up, hack_with, is_in_sight,
-  open_deal, open_goat_form, read_scores, read_vault, rename, tap_tiles, tiles_in, bank_with,
-  start_again,
+  bank_opening_pot, bank_with, call_impossible, draw_with, fall_behind, give_up, hack_with,
+  is_in_sight, open_deal, open_goat_form, read_results, read_scores, read_vault, rename, sign_up,
+  start_again, tap_tiles, tiles_in,
 }
 
 with test_tabs
@@ -113,8 +113,7 @@ test "a rename at the results shows in them, and in the next game or a dare" {
   expect tab.is_visible("Ann and Bo tie!")
   rename(tab, "Bo", "Bob")
   expect tab.is_visible("Ann and Bob tie!")
-  expect tab.texts(css(".results tbody td, .results tbody th")).join(" ")
-    == "Ann 10 10 10 0 30 Bob 10 10 10 0 30"
+  expect read_results(tab) == "Ann 10 10 10 0 30 Bob 10 10 10 0 30"
   expect read_vault(tab) == "Ann 10 30 Bob 10 30"
   tab.click(each("Play again", "Take the dare"))
   expect read_scores(tab) == "Ann 0, Bob 0"
@@ -193,13 +192,8 @@ test "a tab that missed a rename doesn't bring the old name back to the vault" {
 test "a mistyped player who takes back a name from an earlier game is warned, and keeps both lots" {
   set_time_limit(120s)
   tab = open_deal(3, players: ["Kate"])
-  draw_with(tab, "cgb")
-  tab.click("Clear")
-  tap_tiles(tab, "green cat, green goat, red E")
-  tab.click("Bank it")
-  tab.click("New game")
-  tab.type("Player 1", "Kaet")
-  tab.click("Deal")
+  bank_with(tab, "cgb cge")
+  sign_up(tab, ["Kaet"])
   bank_opening_pot(tab)
   expect read_vault(tab) == "Kate 20 20 Kaet 10 10"
 

@@ -1,5 +1,8 @@
 import test_tabs { BrowserTab, css, wait }
-import ../playing { bank_opening_pot, call_impossible, give_up, open_deal, open_game, tap_tiles }
+import ../playing {
+  bank_opening_pot, call_impossible, give_up, lay_three_tiles, open_deal, open_game, read_results,
+  read_scores, tap_tiles,
+}
 
 with test_tabs
 
@@ -24,16 +27,16 @@ test "the results have each form's winnings, with the winner first" {
   tab.click("Pass to Bo")
   play_rounds(tab, [true, false, true, false, true])
   expect tab.is_visible("Bo wins!")
-  expect tab.texts(css("tbody td, tbody th")).join(" ") == "Bo 10 10 10 0 30 Ada 20 0 0 0 20"
+  expect read_results(tab) == "Bo 10 10 10 0 30 Ada 20 0 0 0 20"
   tab.click("Play again")
-  expect tab.texts(css(".scores li")) == ["Ada 0", "Bo 0"] and tab.is_visible("Form 1 of 3")
+  expect read_scores(tab) == "Ada 0, Bo 0" and tab.is_visible("Form 1 of 3")
 }
 
 test "a solo game ends with its total" {
   tab = open_game()
   play_rounds(tab, [true, true, false])
   expect tab.is_visible("You got away with 20 points!")
-  expect tab.texts(css("tbody td, tbody th")).join(" ") == "Ada 10 10 0 20"
+  expect read_results(tab) == "Ada 10 10 0 20"
   expect tab.texts(css("thead th")) == ["Player", "Form 1", "Form 2", "Form 3", "Total"]
 }
 
@@ -51,7 +54,7 @@ test "two of three friends can tie, and the game waits for the last of them" {
   expect tab.count(css(".results")) == 0
   bank_opening_pot(tab)
   expect tab.texts(css(".results h2")) == ["Ada and Cy tie!"]
-  expect tab.texts(css(".scores li")) == ["Ada 20", "Bo 10", "Cy 20"]
+  expect read_scores(tab) == "Ada 20, Bo 10, Cy 20"
 }
 
 test "a long name doesn't push the totals off a phone's screen" {
@@ -73,11 +76,11 @@ test "the results wait for the last try, and a hack can decide the winner" {
   tab.click("Pass to Bo")
   give_up(tab)
   expect tab.count(css(".results")) == 0
-  for _ in 0..3 { tab.click(css(".rack li:first-child .piece")) }
+  lay_three_tiles(tab)
   tab.click("Hack it")
   expect tab.texts(css(".results h2")) == ["{ann} wins!"]
   expect tab.texts(css("thead th")) == ["Player", "Form 1", "Form 2", "Form 3", "Hacks", "Total"]
-  expect tab.texts(css("tbody td, tbody th")).join(" ") == "{ann} 10 10 0 5 25 Bo 10 10 0 0 20"
+  expect read_results(tab) == "{ann} 10 10 0 5 25 Bo 10 10 0 0 20"
   expect tab.bounding_boxes(css("th, td")).all(cell => cell.x + cell.width <= 390.0)
   expect not tab.overflows_horizontally(css("html"))
 }

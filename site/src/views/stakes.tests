@@ -1,7 +1,7 @@
 import test_tabs { BrowserTab, css, wait }
 import ../playing {
-  call_impossible, covers_a_tile, draw_with, fall_behind, give_up, is_in_sight, open_deal,
-  open_game, open_goat_form, seven_draws, tap_tiles, tiles_in, type_row,
+  call_impossible, covers_a_tile, draw_with, fall_behind, give_up, is_in_sight, nine_draws,
+  open_deal, open_game, open_goat_form, seven_draws, tap_tiles, tiles_in, trade, type_row,
 }
 
 with test_tabs
@@ -139,7 +139,6 @@ test "on a phone, the tiles and the prize are in sight in a try at eight require
   expect not tab.overflows_horizontally(css("html"))
 }
 
-const nine_draws = "{seven_draws} be29 beg29"
 const pot_and_buttons = ".pot, .stakes button"
 
 test "in a small laptop's window, the pot or prize and its buttons are in sight, beside every tile" {
@@ -161,7 +160,7 @@ test "on a phone, the message after an exchange can be read, and covers neither 
   tab = open_goat_form()
   tab.set_reduced_motion(true)
   tab.resize(390, 760)
-  for button in ["Exchange (2 left)", "Throw away green cat", "Draw a letter"] { tab.click(button) }
+  trade(tab, 2, "green cat", "a letter")
   expect tab.is_visible("You traded the green cat for the green H.")
   expect is_in_sight(tab, ".toast", 760) and is_in_sight(tab, pot_and_buttons, 760)
   expect not tab.bounding_box(css(".toast")).overlaps(tab.bounding_box(css(".stakes")))
@@ -193,12 +192,8 @@ test "in any window, however full or far scrolled, the pot is in sight with no m
   }
 
   tab.set_storage_full(true)
-  for (left, tile) in [(2, "green cat"), (1, "red E")] {
-    for button in ["Exchange ({left} left)", "Throw away {tile}", "Draw a letter"] {
-      tab.click(button)
-    }
-  }
-
+  trade(tab, 2, "green cat", "a letter")
+  trade(tab, 1, "red E", "a letter")
   if is_try { give_up(tab) }
   var hidden = List<Text>()
   for width in [320, 390, 700, 896, 897, 1100, 1366] {

@@ -1,5 +1,7 @@
 import test_tabs { BrowserTab, css, open_tab, wait }
-import ../playing { bank_opening_pot, fall_behind, give_up, open_game, read_vault, tap_tiles }
+import ../playing {
+  bank_opening_pot, fall_behind, give_up, open_game, read_vault, sign_up, tap_tiles,
+}
 
 with test_tabs
 
@@ -14,9 +16,7 @@ test "banked points outlast giving up, a new game and a reload" {
   bank_opening_pot(tab)
   tab.click("Next form")
   give_up(tab)
-  tab.click("New game")
-  tab.type("Player 1", "ADA")
-  tab.click("Deal")
+  sign_up(tab, ["ADA"])
   bank_opening_pot(tab)
   tab.reload()
   expect read_vault(tab) == "Ada 10 20"
