@@ -6,10 +6,9 @@ import ./rules/game { Game, Players, Seed }
 import ./rules/hand { Hand }
 import ./rules/requirements { Requirement }
 import ./rules/round { Round }
-import ./rules/samples { row_of }
+import ./rules/samples { game_with, row_of, usual_tiles }
 import ./rules/save { Save }
 
-const tiles = row_of("red goat, blue 4, green 7, red A, yellow K, blue duck, green 2")
 const spares = row_of("red Z, blue E, yellow 6, red 1, yellow cat, green fish")
 
 // No choice of 4, 7 and 2 adds up to 10, so the last of these takes an exchange.
@@ -19,17 +18,20 @@ const usual_deck: List<Requirement> = [
   :measures(:digit_sum, :exactly(10)),
 ]
 
-// Opens the page on a game whose first round has the tiles above.
+pub fn open_save(text: Str, browser: Str = "tab") -> BrowserTab {
+  tab = open_tab("/", browser: browser)
+  tab.store(:unsent, "save", text)
+  tab
+}
+
+// Opens the page on a game whose first round has the usual tiles, and the spares above.
 pub fn open_game(
   players: List<Text> = ["Ada"],
   deck: List<Requirement> = usual_deck,
   browser: Str = "tab",
 ) -> BrowserTab {
-  round = json.encode(Round(Deal { hand: Hand(tiles, spares), deck }))
-  game = `{"game": {"seed": 7, "players": PLAYERS, "round": ROUND}}`
-  tab = open_tab("/", browser: browser)
-  tab.store(:unsent, "save", game.replace("PLAYERS", json.encode(players)).replace("ROUND", round))
-  tab
+  round = Round(Deal { hand: Hand(usual_tiles, spares), deck })
+  open_save(json.encode(Save(game_with(round, players: players))), browser: browser)
 }
 
 // Opens the page on the first form of a real deal.
@@ -38,9 +40,7 @@ pub fn open_deal(
   players: Players = ["Ann", "Bo", "Cy"],
   browser: Str = "tab",
 ) -> BrowserTab {
-  tab = open_tab("/", browser: browser)
-  tab.store(:unsent, "save", json.encode(Save(Game(seed, players))))
-  tab
+  open_save(json.encode(Save(Game(seed, players))), browser: browser)
 }
 
 // Fills in New game, which has to have at most this many fields, and presses Deal.

@@ -1,10 +1,7 @@
-import ./samples { row_of, tile }
+import ./samples { row_of, tile, usual_tiles }
 
 fn new_hand() -> Hand {
-  Hand(
-    row_of("red goat, blue 4, green 7, red A, yellow K, blue duck, green 2"),
-    row_of("red Z, blue 9, red 1, yellow cat"),
-  )
+  Hand(usual_tiles, row_of("red Z, blue 9, red 1, yellow cat"))
 }
 
 test "tiles go where they're put, in the row and on the rack" {

@@ -1,10 +1,9 @@
-import ./samples { row_of, tile }
+import ./samples { row_of, tile, usual_tiles }
 
 const goat_rule = Requirement.apart(:species(:goat), :even)
 
 fn round_with(row: Str, deck: [Requirement]) -> Round {
-  tiles = row_of("red goat, blue 4, green 7, red A, yellow K, blue duck, green 2")
-  var round = Round(Deal { hand: Hand(tiles, row_of("red Z")), deck })
+  var round = Round(Deal { hand: Hand(usual_tiles, row_of("red Z")), deck })
   for placed in row_of(row) { round.play(:place(placed, :row(7))) }
   round
 }

@@ -1,4 +1,7 @@
-// Lets a test write its tiles in words.
+// Lets a test write its tiles in words, and choose the round that a game starts with.
+import json
+import ./game { Game }
+import ./round { Round }
 import ./tiles { Color, Suit, Tile }
 
 // Reads a tile such as "red goat".
@@ -17,4 +20,11 @@ pub fn tile(label: Str) -> Tile {
 pub fn row_of(labels: Str) -> List<Tile> {
   if labels.is_empty() { return [] }
   labels.split(',').list().map(label => tile(label.trim()))
+}
+
+pub const usual_tiles = row_of("red goat, blue 4, green 7, red A, yellow K, blue duck, green 2")
+
+// A game only deals its own rounds, so one that a test has made has to go in by way of JSON.
+pub fn game_with(round: Round, players: List<Text> = ["Ada"]) -> Game {
+  json.decode<Game>(json.fill(`{"seed": 7, "players": ?, "round": ?}`, players, round))
 }

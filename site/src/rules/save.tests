@@ -2,6 +2,7 @@ import random
 import ./dealer { Deal }
 import ./names { read_players }
 import ./round { Round }
+import ./samples { game_with }
 import ./solver { solve }
 import ./tries { Friends }
 
@@ -124,7 +125,7 @@ test "wherever a save is damaged, each account that's still there is kept, and n
   mark = each(`"`, `{`, `}`, `[`, ":", ",", `\`, " ", "0", "x")
   slips: List<Slip> = [:delete, :insert(mark), :replace(mark), :cut_off]
   round = Round(Deal { hand: Game.solo(1).round.hand, deck: [] })
-  game = json.decode<Game>(json.fill(`{"seed": 1, "players": ["Ada"], "round": ?}`, round))
+  game = game_with(round)
   shares = Map.of(["Ada"], it => (Text(it), Share { points: 50, biggest: 40, earlier_biggest: 80 }))
   text = json.encode(Save { game, shares, vault: Map.of(accounts, it => it) })
   for at in 0..text.size {

@@ -1,15 +1,14 @@
 import ./dealer { Deal }
 import ./requirements { Requirement }
-import ./samples { row_of }
+import ./samples { row_of, usual_tiles }
 
 const solvable = Requirement.apart(:species(:goat), :even)
 const impossible = Requirement.measures(:legs, :at_least(7))
 
 // A pot of 20 that's been given up, with three tiles still in its row.
 fn given_up(requirement: Requirement) -> Round {
-  tiles = row_of("red goat, blue 4, green 7, red A, yellow K, blue duck, green 2")
-  var round = Round(Deal { hand: Hand(tiles, []), deck: [requirement] })
-  for tile in tiles[..3] { round.play(:place(tile, :row(7))) }
+  var round = Round(Deal { hand: Hand(usual_tiles, []), deck: [requirement] })
+  for tile in usual_tiles[..3] { round.play(:place(tile, :row(7))) }
   round.after(:draw).after(:give_up)
 }
 

@@ -1,7 +1,10 @@
+import json
 import test_tabs { BrowserTab, css, open_tab, wait }
 import ../playing {
-  bank_opening_pot, fall_behind, give_up, open_game, read_vault, sign_up, tap_tiles,
+  bank_opening_pot, fall_behind, give_up, open_game, open_save, read_vault, sign_up, tap_tiles,
+  tiles_in,
 }
+import ../rules/game { Game }
 
 with test_tabs
 
@@ -119,6 +122,14 @@ test "points outlast damage that leaves their own account readable" {
 
 test "a total that's been deleted becomes the biggest pot" {
   expect read_vault(open_damaged(`"total":10,`, "")) == "Guest 10 10"
+}
+
+test "a save with no vault keeps its game, and starts a new vault" {
+  tab = open_save(json.fill(`{"game": ?}`, Game(3, ["Ann"])))
+  bank_opening_pot(tab)
+  tab.reload()
+  expect tiles_in(tab, ".banked-row") == "green cat, green goat, yellow bee"
+  expect read_vault(tab) == "Ann 10 10"
 }
 
 test "a damaged game gives way to one that can be played, and the vault goes on" {
