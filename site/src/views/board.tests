@@ -100,6 +100,20 @@ test "a row that a lifted tile has broken isn't ticked, banked or multiplied" {
   expect tiles_in(tab, ".banked-row") == "green cat, green goat, red E"
 }
 
+test "Bank it doesn't wait for a tile that's only been moved along the rack" {
+  set_time_limit(120s)
+  tab = open_deal(3, players: ["Ann"])
+  type_row(tab, "cgb")
+  before = tab.bounding_box(piece("yellow 9"))
+  lift(tab, "yellow 9", "left")
+  wait(1s)
+  expect tab.bounding_box(piece("yellow 9")).x < before.x
+  expect tab.is_visible(how_to_drop) and tab.is_enabled("Bank it")
+  tab.click("Bank it")
+  expect read_scores(tab) == "Ann 10"
+  expect tiles_in(tab, ".banked-row") == "green cat, green goat, yellow bee"
+}
+
 test "a tile that's left lifted isn't held in the try that another tab starts" {
   set_time_limit(120s)
   tab = open_goat_form()

@@ -30,3 +30,9 @@ test "a dare that's declined or garbled leaves the game alone" {
   tab.visit("/?deal=goat")
   expect tab.count(css(".dare")) == 0 and tiles_in(tab, ".password") == "red goat"
 }
+
+test "a dare is offered just for the deals from 0 to 999,999" {
+  (deal, is_offered) = each(("0", true), ("999999", true), ("1000000", false), ("-1", false))
+  expect open_tab("/?deal={deal}").texts(css(".dare strong"))
+    == if is_offered { ["You've been dared to play deal {deal}."] } else { [] }
+}

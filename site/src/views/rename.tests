@@ -228,6 +228,26 @@ test "someone who plays in a friend's seat takes this game's points, and leaves 
   }
 }
 
+test "the form can say both whose line will be joined and what will stay behind" {
+  set_time_limit(120s)
+  tab = open_deal(3, players: ["Kate"])
+  bank_opening_pot(tab)
+  start_again(tab, ["Bo"])
+  bank_with(tab, "cgb cge")
+  start_again(tab, ["Bo"])
+  bank_with(tab, "cgb cge cb2")
+  tab.click("Rename Bo")
+  tab.type("New name", "kate")
+  expect tab.texts(css("dialog [role=status]")) == [
+    "Kate is already in the vault. Your points from this game will be added to that line.",
+    "20 points will stay under Bo, from earlier games.",
+  ]
+  tab.click("Rename")
+  expect read_vault(tab) == "kate 40 50 Bo 20 20"
+  tab.reload()
+  expect read_vault(tab) == "kate 40 50 Bo 20 20"
+}
+
 test "a player who takes a name in the vault can give it back, even after a reload" {
   set_time_limit(120s)
   tab = open_deal(3, players: ["Kate"])

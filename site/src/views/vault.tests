@@ -1,8 +1,8 @@
 import json
 import test_tabs { BrowserTab, css, open_tab, wait }
 import ../playing {
-  bank_opening_pot, fall_behind, give_up, open_game, open_save, read_vault, sign_up, tap_tiles,
-  tiles_in,
+  bank_opening_pot, bank_with, fall_behind, give_up, open_deal, open_game, open_save, read_vault,
+  sign_up, start_again, tap_tiles, tiles_in,
 }
 import ../rules/game { Game }
 
@@ -23,6 +23,23 @@ test "banked points outlast giving up, a new game and a reload" {
   bank_opening_pot(tab)
   tab.reload()
   expect read_vault(tab) == "Ada 10 20"
+}
+
+test "the vault opens with the highest total first, and can be sorted by biggest pot" {
+  set_time_limit(120s)
+  tab = open_deal(3, players: ["Ann"])
+  for form, site in ["Parkly", "Ministry of Forms", "Soup Weekly"] {
+    if form > 0 { tab.click("Next form") }
+    expect tab.texts(css(".window hgroup h2")) == [site]
+    bank_opening_pot(tab)
+  }
+
+  start_again(tab, ["Bo"])
+  bank_with(tab, "cgb cge")
+  expect read_vault(tab) == "Ann 10 30 Bo 20 20"
+  tab.click("Vault")
+  for _ in 0..2 { tab.click("Biggest pot") }
+  expect tab.texts(css("dialog tbody tr > :first-child")) == ["Bo", "Ann"]
 }
 
 test "a tab that hasn't heard of another's banking neither erases it nor banks it again" {
