@@ -5,7 +5,7 @@ import ./state
 import ./typing
 import ./views/board { Board }
 import ./views/checklist { Checklist }
-import ./views/dare { DareBanner }
+import ./views/dare { BrowserCopier, Copier, DareBanner }
 import ./views/hacking { Try }
 import ./views/heckler { Heckler }
 import ./views/masthead { Masthead }
@@ -13,6 +13,8 @@ import ./views/outcome { Outcome }
 import ./views/results { Results }
 import ./views/stakes { Prize, Stakes }
 import ./views/window { SiteWindow }
+
+with Copier = BrowserCopier {}
 
 // Every handler has to save through state.apply, which is proved to lose no points.
 claim never uses Storage except [Storage.get, state.apply]

@@ -5,11 +5,24 @@ import widgets/toasts
 import ../rules/game { Game, Seed }
 import ../state
 
+// A test's browser never refuses to copy, and a test can only stand in for a port of our own.
+pub port Copier {
+  write(text: Str) within forever -> copied | refused
+}
+
+pub data BrowserCopier {}
+
+pub BrowserCopier is Copier {
+  fn write(self, text: Str) -> Copier.write {
+    if await Clipboard.write(text) { :copied } else { :refused }
+  }
+}
+
 action copy_link() {
   skip if running
 
   link = "{window.location.origin}{window.location.pathname}?deal={state.game.seed}"
-  if await Clipboard.write(link) {
+  if await Copier.write(link) is :copied {
     toasts.show("Link copied. Whoever opens it gets the same tiles.", kind: :success)
   } else {
     toasts.show("Send them this link: {link}", duration: 0s)

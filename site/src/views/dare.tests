@@ -1,5 +1,5 @@
-import test_tabs { css, open_tab }
-import ../playing { give_up, open_game, tap_tiles, tiles_in }
+import test_tabs { css, open_tab, wait }
+import ../playing { give_up, open_deal, open_game, skip_to_last_form, tap_tiles, tiles_in }
 
 with test_tabs
 
@@ -20,6 +20,24 @@ test "a friend who opens the link is dealt the same tiles" {
   give_up(friend)
   friend.click("Next form")
   expect tiles_in(friend, ".rack") == second_hand
+}
+
+data RefusingCopier {}
+
+RefusingCopier is Copier {
+  fn write(self, _text: Str) -> Copier.write { :refused }
+}
+
+test "a link that the browser won't copy is shown, and stays" with Copier = RefusingCopier {} {
+  set_time_limit(120s)
+  tab = open_deal(3, players: ["Ann"])
+  skip_to_last_form(tab)
+  give_up(tab)
+  tab.click("Dare a friend")
+  for pause in [0s, 10s] {
+    wait(pause)
+    expect tab.texts(css(".toast")) == ["Send them this link: https://page.test/?deal=3 ×"]
+  }
 }
 
 test "a dare that's declined or garbled leaves the game alone" {
