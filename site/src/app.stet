@@ -25,6 +25,7 @@ claim before Storage.set_if_unchanged(_, _, _, _) { Save.apply returned _ }
 
 view Page() {
   live is_open = state.round.stage == :open
+  live open_try = state.game.open_try()
 
   <div class="page light" on.keydown={typing.press(event)}>
     <Masthead/>
@@ -33,7 +34,7 @@ view Page() {
       <SiteWindow>
         if @is_open {
           <Board/>
-        } else if state.game.tries is some(tries) and tries.progress == :arranging {
+        } else if @open_try is some(tries) {
           <Try key={tries.friend()} tries={tries}/>
         } else {
           <Outcome key={state.game.is_turn_over()}/>
@@ -43,7 +44,7 @@ view Page() {
       <div class="demands" class.crowded={state.round.requirements.size > 6}>
         <Checklist/><Heckler/>
       </div>
-      if @is_open { <Stakes/> } else if state.verdict.is_blind() { <Prize/> }
+      if @is_open { <Stakes/> } else if @open_try is not none { <Prize/> }
     </main>
     <dialog.ConfirmDialog/>
     <toasts.ToastList/>

@@ -20,18 +20,26 @@ live slot =
 pub live vault = @slot.value.vault
 pub live game = @slot.value.game
 pub live round = @game.round
-pub live hand = @game.hand()
+
+// The tiles of the player whose turn it is. During a try, they're as they were given up.
+pub live turn_hand = @round.hand
+
+// The tiles that are being arranged, in a turn or a try, as they were last put down.
+pub live saved_hand = @game.active_hand()
 
 // A tile that's lifted or dragged is shown in its new place, but isn't saved until it's put down.
 var held: (Tile, Spot)? = none
-live shown = if @held is some((tile, spot)) { @game.with_placed(tile, spot) } else { @game }
+live shown_game = if @held is some((tile, spot)) { @game.with_placed(tile, spot) } else { @game }
 
 // A button that uses the row has to be disabled meanwhile. It's too late to ask in its handler,
 // since the click has sent the tile back by then.
-pub live is_row_unsaved = @shown.hand().row() != @hand.row()
+pub live is_row_unsaved = @shown_game.active_hand().row() != @saved_hand.row()
 
-pub live verdict = judge(@shown)
-pub live row = @verdict.row
+pub live verdict = judge(@shown_game)
+
+// The row that the marks are about. It has any held tile where it's held, and once the verdict has
+// an answer, it's that.
+pub live shown_row = @verdict.row
 
 pub fn show_held(tile_and_spot: (Tile, Spot)?) { @held = tile_and_spot }
 
@@ -76,18 +84,16 @@ pub fn play(move: Move) -> ignorable Bool { apply(:play(move)) }
 
 pub fn attempt(made: Attempt) -> ignorable Bool { apply(:attempt(made)) }
 
-pub fn place(tile: Tile, spot: Spot) -> ignorable Bool {
-  if @game.tries is none { play(:place(tile, spot)) } else { attempt(:place(tile, spot)) }
-}
+pub fn place(tile: Tile, spot: Spot) -> ignorable Bool { apply(:place(tile, spot)) }
 
 // Sends a tile from the rack to the end of the password, or back again.
 pub fn toggle(tile: Tile) -> ignorable Bool {
-  is_used = @hand.row().has(tile)
+  is_used = @saved_hand.row().has(tile)
   place(tile, if is_used { :rack(hand_size) } else { :row(hand_size) })
 }
 
 pub fn clear_row() {
-  for tile in copy @hand.row() {
+  for tile in copy @saved_hand.row() {
     if not toggle(tile) { return }
   }
 }

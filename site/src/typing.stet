@@ -7,10 +7,13 @@ var listener = shortcuts.Listener()
 
 // Every key sends one tile into the password or out of it.
 live commands = {
-  var found =
-    state.hand.tiles.map(tile => Command { id: tile, label: tile.label(), keys: key_of(tile.face) })
+  var found = state.saved_hand.tiles.map(tile => Command {
+    id: tile,
+    label: tile.label(),
+    keys: key_of(tile.face),
+  })
 
-  if state.hand.row().last() is some(last) {
+  if state.saved_hand.row().last() is some(last) {
     found.push(Command { id: last, label: "Take back the last tile", keys: "backspace" })
   }
 

@@ -88,8 +88,14 @@ pub fn Game.active_seat(self) -> Size {
   if @tries is some(tries) and not tries.are_over() { @seat_of(tries.friend()) } else { @seat() }
 }
 
-// The tiles that are being arranged.
-pub fn Game.hand(self) -> Hand { @tries?.hand else @round.hand }
+// The tiles that are being arranged. In a try, `round.hand` stays as it was given up.
+pub fn Game.active_hand(self) -> Hand { @tries?.hand else @round.hand }
+
+// The tries, while a friend is still arranging a row.
+pub fn Game.open_try(self) -> Tries? {
+  tries = try @tries
+  if tries.progress == :arranging { tries } else { none }
+}
 
 // A turn goes on until its round has ended, and so have any tries at it.
 pub fn Game.is_turn_over(self) -> Bool {
@@ -186,10 +192,23 @@ pub spec fn is_tried(was: Game, attempt: Attempt, now: Game) -> Bool {
     and now == Game { ..was, tries: now.tries }
 }
 
+// A tile is placed in the same way in a turn and in a try, and that scores nothing.
+pub fn Game.place(edit self, tile: Tile, spot: Spot) {
+  claim is_arranged(old self, tile, spot, self)
+  claim every seat in 0..@players.size { @points(seat) == old @points(seat) }
+
+  if @tries is none { @play(:place(tile, spot)) } else { @attempt(:place(tile, spot)) }
+}
+
+pub spec fn is_arranged(was: Game, tile: Tile, spot: Spot, now: Game) -> Bool {
+  if was.tries is none { return is_played(was, :place(tile, spot), now) }
+  is_tried(was, :place(tile, spot), now)
+}
+
 // The game as it would be with this tile put down there, which is what's on show while it's held.
 pub fn Game.with_placed(self, tile: Tile, spot: Spot) -> Game {
   claim if @round.stage == :open or @tries?.progress == :arranging {
-    is_placed(@hand(), tile, spot, result.hand())
+    is_placed(@active_hand(), tile, spot, result.active_hand())
   }
 
   // It's judged by the same requirements, and a try is still blind.
@@ -197,7 +216,7 @@ pub fn Game.with_placed(self, tile: Tile, spot: Spot) -> Game {
   claim result.tries?.progress == @tries?.progress
 
   var game = copy self
-  if @tries is none { game.play(:place(tile, spot)) } else { game.attempt(:place(tile, spot)) }
+  game.place(tile, spot)
   game
 }
 

@@ -2,10 +2,12 @@
 // are one value so that a pot can't be saved as banked in one and not in the other.
 import json { Json }
 import unicode
-import ./game { Game, is_passed_on, is_played, is_renamed, is_tried }
+import ./game { Game, is_arranged, is_passed_on, is_played, is_renamed, is_tried }
+import ./hand { Spot }
 import ./names { is_allowed, is_same, read_new_name }
 import ./requirements { are_met }
 import ./round { Move, Points }
+import ./tiles { Tile }
 import ./tries { Attempt }
 
 pub data Account { total: Points = 0, best_pot: Points = 0 }
@@ -16,6 +18,7 @@ data Share { points: Points = 0, biggest: Points = 0, earlier_biggest: Points }
 
 // All that the page can do to a save.
 pub type Change =
+  | place(Tile, Spot)
   | play(Move)
   | attempt(Attempt)
   | deal_next
@@ -81,6 +84,8 @@ fn Save.this_game(self, name: Str) -> Account {
   share = @shares.get(name) else return Account {}
   Account { total: share.points, best_pot: share.biggest }
 }
+
+fn Save.place(edit self, tile: Tile, spot: Spot) { @game.place(tile, spot) }
 
 fn Save.play(edit self, move: Move) {
   spec round = old @game.round
@@ -293,6 +298,7 @@ pub fn Save.apply(edit self, change: Change, seen: Save) -> ignorable Bool {
 
   claim if seen == old self {
     match change {
+      :place(tile, spot) => is_arranged(old @game, tile, spot, @game)
       :play(move) => is_played(old @game, move, @game)
       :attempt(attempt) => is_tried(old @game, attempt, @game)
       :deal_next => is_passed_on(old @game, @game)
@@ -323,6 +329,7 @@ pub fn Save.apply(edit self, change: Change, seen: Save) -> ignorable Bool {
 
   if seen != self { return false }
   match change {
+    :place(tile, spot) => @place(tile, spot)
     :play(move) => @play(move)
     :attempt(attempt) => @attempt(attempt)
     :deal_next => @deal_next()

@@ -2,16 +2,9 @@ import random
 import ./dealer { Deal }
 import ./names { read_players }
 import ./round { Round }
-import ./samples { game_with }
+import ./samples { after_banking, game_with, lay_three_tiles }
 import ./solver { solve }
 import ./tries { Friends }
-
-fn after_banking() -> Save {
-  var save = Save(Game(1, ["Ada", "Bo"]))
-  for tile in copy save.game.round.hand.tiles[..3] { save.play(:place(tile, :row(0))) }
-  save.play(:bank)
-  save
-}
 
 test "a pot is paid once, to the player whose turn it is" {
   var save = after_banking()
@@ -31,10 +24,7 @@ test "the vault outlasts a lost round and a new game" {
 test "a move counts only if it was made on the game as it stands" {
   var save = Save(Game(1, ["Ada"]))
   stale = copy save
-  for tile in stale.game.round.hand.tiles[..3] {
-    save.apply(:play(:place(tile, :row(0))), copy save)
-  }
-
+  lay_three_tiles(edit save)
   save.apply(:play(:bank), stale)
   expect save.banked("Ada") == 0
   save.apply(:play(:bank), copy save)
@@ -54,7 +44,7 @@ test "the vault is rescued from a save whose game can't be read" {
 test "a small pot adds to the total, and leaves a bigger best pot alone" {
   var save = Save { game: Game(1, ["Ada"]) }
   save.vault["Ada"] = Account { total: 100, best_pot: 80 }
-  for tile in copy save.game.round.hand.tiles[..3] { save.play(:place(tile, :row(0))) }
+  lay_three_tiles(edit save)
   save.play(:bank)
   expect save.vault.get("Ada") == Account { total: 110, best_pot: 80 }
 }
@@ -153,9 +143,9 @@ test "whatever the friends do, the vault and the scores agree, and gain at most 
   var save = Save(Game(1, players))
   save.play(:give_up)
   for (choice, at) in steps {
-    place = Attempt.place(save.game.hand().tiles[at % 7], :row(at / 7))
+    place = Attempt.place(save.game.active_hand().tiles[at % 7], :row(at / 7))
     save.attempt([place, place, place, :hack, :call_impossible, :move_on][choice % 6])
-    if save.game.tries?.progress == :hacked { expect save.game.hand().row().size >= 3 }
+    if save.game.tries?.progress == :hacked { expect save.game.active_hand().row().size >= 3 }
   }
 
   for seat, name in players { expect save.banked(name) == save.game.total(seat) }
@@ -214,11 +204,11 @@ test "however players are renamed as they play, each one's line has just what th
   for (choice, at) in steps {
     match choice % 4 {
       0 => {
-        for tile in copy save.game.round.hand.tiles[..3] { save.play(:place(tile, :row(0))) }
+        lay_three_tiles(edit save)
         save.play(if at % 2 == 0 { :bank } else { :give_up })
       }
       1 => {
-        for tile in copy save.game.hand().tiles[..3] { save.attempt(:place(tile, :row(0))) }
+        lay_three_tiles(edit save)
         save.attempt(:hack)
         save.deal_next()
       }
@@ -244,8 +234,8 @@ fn lines_from(payments: [Payment]) -> List<Line> {
 // Lays a row that works, and takes up to this many more requirements, for as long as there is one.
 fn raise_pot(edit save: Save, draws: Int) {
   for drawn in 0..=draws {
-    row = solve(save.game.hand().tiles, save.game.round.requirements).solution else return
-    for tile in copy save.game.hand().row() { save.play(:place(tile, :rack(0))) }
+    row = solve(save.game.active_hand().tiles, save.game.round.requirements).solution else return
+    for tile in copy save.game.active_hand().row() { save.play(:place(tile, :rack(0))) }
     for at, tile in row { save.play(:place(tile, :row(at))) }
     if drawn < draws { save.play(:draw) }
   }
@@ -253,7 +243,7 @@ fn raise_pot(edit save: Save, draws: Int) {
 
 // The first friend hacks the form if it can be done. If not, they all call it impossible.
 fn try_form(edit save: Save) {
-  if solve(save.game.hand().tiles, save.game.round.requirements).solution is some(row) {
+  if solve(save.game.active_hand().tiles, save.game.round.requirements).solution is some(row) {
     for at, tile in row { save.attempt(:place(tile, :row(at))) }
     save.attempt(:hack)
   }

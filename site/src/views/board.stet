@@ -15,7 +15,7 @@ fn spot_of(gap: sortable.Place) -> Spot {
 }
 
 pub view Board() {
-  live lists: List<List<Tile>> = [state.hand.row(), state.hand.rack()]
+  live lists: List<List<Tile>> = [state.saved_hand.row(), state.saved_hand.rack()]
   live board = sortable.board(
     @lists,
     tile => tile,
@@ -32,7 +32,7 @@ pub view Board() {
 
   <header>
     <h3>"Choose a password, {state.game.players[state.game.active_seat()]}"</h3>
-    <button class="minor" disabled={state.row.is_empty()} on.click={state.clear_row()}>
+    <button class="minor" disabled={state.shown_row.is_empty()} on.click={state.clear_row()}>
       "Clear"
     </button>
     if @board.holding is not none and not @board.is_pressed {

@@ -34,7 +34,7 @@ pub view Checklist() {
 
 view Item(number: Int, requirement: Requirement, joke: Str) {
   live is_blind = state.verdict.is_blind()
-  live objection = if @is_blind { none } else { complaint(requirement, state.row) }
+  live objection = if @is_blind { none } else { complaint(requirement, state.shown_row) }
 
   <li class.failed={@objection is not none} class.blind={@is_blind}>
     if not @is_blind {

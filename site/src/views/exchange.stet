@@ -8,9 +8,9 @@ import ../state
 import ../words/nouns { a_noun }
 
 fn exchange(tile: Tile, suit: Suit) {
-  at = state.round.hand.tiles.find(tile) else return
+  at = state.turn_hand.tiles.find(tile) else return
   if not state.play(:exchange(tile, suit)) { return }
-  drawn = state.round.hand.tiles[at]
+  drawn = state.turn_hand.tiles[at]
   if drawn != tile {
     toasts.show("You traded the {tile.label()} for the {drawn.label()}.")
   }
@@ -18,7 +18,7 @@ fn exchange(tile: Tile, suit: Suit) {
 
 pub view ExchangeButton() {
   var is_choosing = false
-  live left = state.round.hand.exchanges_left
+  live left = state.turn_hand.exchanges_left
 
   <button class="minor" disabled={@left == 0} on.click={@is_choosing = true}>
     <Icon name={icons.repeat}/>"Exchange ({@left} left)"
@@ -34,7 +34,7 @@ view ExchangeDialog(on.close) {
       <h2>"Exchange a tile"</h2>
       <h3>"1. Pick one to throw away"</h3>
       <div class="choices">
-        for tile in state.round.hand.tiles key tile {
+        for tile in state.turn_hand.tiles key tile {
           <button
             class="plain"
             aria-label="Throw away {tile.label()}"

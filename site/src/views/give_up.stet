@@ -3,7 +3,7 @@ import widgets/dialog
 import ../state
 
 fn warning() -> Text {
-  left = state.round.hand.exchanges_left
+  left = state.turn_hand.exchanges_left
   if state.round.is_passing() {
     "Your password works as it is, so you could bank the pot instead."
   } else if left > 0 {

@@ -31,7 +31,7 @@ pub view Outcome() {
 view Banked() {
   <p class="stamp good">"Account created"</p>
   <p class="headline">"{state.round.pot.with_commas()} points banked"</p>
-  <TileRow tiles={state.row} class="banked-row"/>
+  <TileRow tiles={state.shown_row} class="banked-row"/>
   if what_if(state.round) is some(found) {
     <p class="what-if">
       "Next up was “{demand(found.next)}” "
@@ -49,7 +49,7 @@ view Banked() {
 view Hacked(tries: Tries) {
   <p class="stamp good">"Hacked"</p>
   <p class="headline">"{state.game.name_of(tries.friend())} found an answer"</p>
-  <TileRow tiles={state.row} class="solution"/>
+  <TileRow tiles={state.shown_row} class="solution"/>
 }
 
 view Missed(tries: Tries) {
@@ -57,7 +57,7 @@ view Missed(tries: Tries) {
 
   <p class="stamp bad">"Hack failed"</p>
   <p class="headline">"{state.game.name_of(tries.friend())} wins nothing"</p>
-  <TileRow tiles={state.row} blamed={state.verdict.blamed} class="missed-row"/>
+  <TileRow tiles={state.shown_row} blamed={state.verdict.blamed} class="missed-row"/>
   <button class="chunky pink" on.click={state.attempt(:move_on)}>
     if @next < tries.friends { "Let {state.game.name_of(@next)} try" } else { "See the verdict" }
   </button>
@@ -78,19 +78,17 @@ view Winners(tries: Tries) {
 }
 
 view GivenUp(search: Search) {
-  live hand = state.round.hand
-
   <p class="stamp bad">"Access denied"</p>
   if search.solution is some(solution) {
     <p class="headline">"This would have worked"</p>
     <TileRow tiles={solution} class="solution"/>
   } else {
     <p class="headline">"That hand was impossible"</p>
-    <TileRow tiles={@hand.row()} unused={@hand.rack()}/>
+    <TileRow tiles={state.turn_hand.row()} unused={state.turn_hand.rack()}/>
     <p>
       "We checked all {search.rows_checked.with_commas()} arrangements of these seven tiles, "
       "and not one works."
-      if @hand.exchanges_left > 0 { " An exchange was your only hope." }
+      if state.turn_hand.exchanges_left > 0 { " An exchange was your only hope." }
     </p>
   }
   <p>"The pot of {state.round.pot.with_commas()} is gone, but banked points are safe."</p>

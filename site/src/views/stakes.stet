@@ -63,7 +63,7 @@ pub view Prize() {
     <button
       class="chunky gold"
       aria-label="Hack it"
-      disabled={state.row.is_empty() or state.is_row_unsaved}
+      disabled={state.shown_row.is_empty() or state.is_row_unsaved}
       on.click={state.attempt(:hack)}
     >
       "Hack it"
