@@ -58,6 +58,9 @@ pub view Board() {
   </div>
 }
 
+// Space and Escape only reach a lifted tile while its dots have the focus.
+pub fn refocus_lifted_tile() { Window.focus_match(".lifted .sortable-handle", 0) }
+
 // Tiles slide along the rack, so quick taps in one place are meant for one tile after another. At
 // other times, a quick second click belongs to the button that was over the tile.
 action allow_quick_taps() {
