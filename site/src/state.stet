@@ -3,8 +3,9 @@ import storage
 import widgets/toasts
 import ./rules/game { Game, Seed, max_seed }
 import ./rules/hand { Spot, hand_size }
+import ./rules/rescue { read_save }
 import ./rules/round { Move }
-import ./rules/save { Change, Save, loses_nothing, read_save }
+import ./rules/save { Change, Save, loses_nothing }
 import ./rules/tiles { Tile }
 import ./rules/tries { Attempt }
 import ./rules/verdict { judge }
