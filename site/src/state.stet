@@ -44,7 +44,7 @@ pub live shown_row = @verdict.row
 
 pub fn show_held(tile_and_spot: (Tile, Spot)?) { @held = tile_and_spot }
 
-pub fn earlier_points(name: Str) -> Int { @slot.value.earlier(name).total }
+pub fn earlier_points(name: Str) -> Int { @slot.value.earlier_games(name).total }
 
 pub fn random_seed() -> Seed { Random.below(max_seed + 1) }
 

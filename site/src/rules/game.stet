@@ -16,19 +16,19 @@ pub const solo_name = "Guest"
 pub type Seed = Int where 0 <= it <= max_seed
 pub type Players = List<Text> where 1 <= it.size <= max_players
 
-// `earlier` has what each round before this one won, in the order that they were played. `tries`
-// are the friends' at this round, once it's been given up. A save from before hacking has none.
-// `earlier_hacks` has what each seat won in the tries at earlier rounds, and is empty until the
-// turn is next passed on.
+// `earlier_rounds` has what each round before this one won, in the order that they were played.
+// `tries` are the friends' at this round, once it's been given up. A save from before hacking has
+// none. `earlier_hacks` has what each seat won in the tries at earlier rounds, and is empty until
+// the turn is next passed on.
 pub type Game {
   pub readonly seed: Seed,
   pub readonly players: Players,
-  earlier: List<Points> = [],
+  earlier_rounds: List<Points> = [],
   pub readonly round: Round,
   pub readonly tries: Tries? = none,
   earlier_hacks: List<Points> = [],
 }
-  claim @earlier.size < @players.size * forms_per_game
+  claim @earlier_rounds.size < @players.size * forms_per_game
   claim if @tries is some(tries) {
     tries.friends == @players.size - 1 and tries.belong_to(@round)
   }
@@ -42,7 +42,7 @@ pub type Game {
     every seat in 0..@players.size { @prizes(seat) >= old @prizes(seat) }
   }
 
-pub Game is Json
+pub Game is Json { earlier_rounds as "earlier" }
 
 pub fn Game.new(seed: Seed, take players: Players) -> Game {
   claim result.seed == seed and result.players == players
@@ -56,7 +56,7 @@ pub fn Game.new(seed: Seed, take players: Players) -> Game {
 pub fn Game.solo(seed: Seed) -> Game { Game(seed, [solo_name]) }
 
 // Turns, forms and seats are all counted from 0.
-pub fn Game.turn(self) -> Size { @earlier.size }
+pub fn Game.turn(self) -> Size { @earlier_rounds.size }
 pub fn Game.form(self) -> Size { @turn() / @players.size }
 pub fn Game.seat(self) -> Size { @turn() % @players.size }
 
@@ -140,7 +140,7 @@ pub spec fn is_played(was: Game, move: Move, now: Game) -> Bool {
     and are_tries_right
     and now.seed == was.seed
     and now.players == was.players
-    and now.earlier == was.earlier
+    and now.earlier_rounds == was.earlier_rounds
     and now.earlier_hacks == was.earlier_hacks
 }
 
@@ -226,7 +226,7 @@ pub fn Game.deal_next(edit self) {
   if not @is_turn_over() or @is_last_turn() { return }
   next = Round(deal(@seed, @turn() + 1))
   @earlier_hacks = List.filled_by(@players.size, seat => @hacks(seat))
-  @earlier.push(@round.winnings())
+  @earlier_rounds.push(@round.winnings())
   @round = next
   @tries = none
 }
@@ -281,7 +281,13 @@ spec fn Game.points(self, seat: Size) -> Int {
 spec fn Game.prizes(self, seat: Size) -> Int { (@earlier_hacks.get(seat) else 0) + @prize(seat) }
 
 fn Game.winnings(self, turn: Size) -> Points {
-  if turn < @turn() { @earlier[turn] } else if turn == @turn() { @round.winnings() } else { 0 }
+  if turn < @turn() {
+    @earlier_rounds[turn]
+  } else if turn == @turn() {
+    @round.winnings()
+  } else {
+    0
+  }
 }
 
 // What a player has banked at each form.

@@ -3,7 +3,8 @@
 import json { Json }
 import ./game { Game }
 import ./round { Points }
-import ./save { Account, Save }
+import ./save { Save }
+import ./vault { Account, Vault }
 
 // Each of these reads one part of a save, whatever has happened to the parts beside it.
 data GameAlone is Json { game: Game }
@@ -43,7 +44,7 @@ pub fn read_save(text: Str) -> Save? {
   game = json.try_decode<GameAlone>(text)?.game
   found = json.try_decode<VaultAlone>(text)?.vault else find_entries(text)
   entries = found else return Save(try game)
-  var vault = Map<Text, Account>()
+  var vault = Vault()
   for name, entry in entries {
     invariant every done, saved in entries {
       _rest.has(done) or keeps_total(saved.text(), vault.get(done))

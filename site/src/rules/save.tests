@@ -4,6 +4,7 @@ import ./rescue { read_save }
 import ./samples { after_banking, lay_three_tiles }
 import ./solver { solve }
 import ./tries { Friends }
+import ./vault { Share }
 
 test "a pot is paid once, to the player whose turn it is" {
   var save = after_banking()
