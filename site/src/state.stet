@@ -5,7 +5,7 @@ import ./rules/game { Game, Seed, max_seed }
 import ./rules/hand { Spot, hand_size }
 import ./rules/rescue { read_save }
 import ./rules/round { Move }
-import ./rules/save { Change, Save, loses_nothing }
+import ./rules/save { Change, Forecast, Save, loses_nothing }
 import ./rules/tiles { Tile }
 import ./rules/tries { Attempt }
 import ./rules/verdict { judge }
@@ -44,7 +44,9 @@ pub live shown_row = @verdict.row
 
 pub fn show_held(tile_and_spot: (Tile, Spot)?) { @held = tile_and_spot }
 
-pub fn earlier_points(name: Str) -> Int { @slot.value.earlier_games(name).total }
+pub fn forecast_rename(old_name: Str, typed: Str) -> Forecast {
+  @slot.value.forecast_rename(old_name, typed)
+}
 
 pub fn random_seed() -> Seed { Random.below(max_seed + 1) }
 

@@ -4,8 +4,8 @@ import ./game { Players }
 
 pub const max_name_length = 14
 
-pub type NameProblem = nobody | too_long | repeated(name: Text)
-pub type RenameProblem = blank | too_long | taken(name: Text)
+// New game skips a blank field, and so finds `nobody` where Rename finds a `blank`.
+pub type NameProblem = nobody | blank | too_long | taken(name: Text)
 
 // Blank fields are skipped. A name in `known` keeps its old spelling, so that "ada" finds the
 // points that "Ada" banked.
@@ -48,7 +48,7 @@ pub fn read_players(fields: [Text], known: [Text]) -> Players {
     invariant players.size == at
       and every i in 0..at { players[i] == names[i] or is_same(players[i], names[i]) }
 
-    if players.any(name => is_same(name, typed)) { fail NameProblem.repeated(typed) }
+    if players.any(name => is_same(name, typed)) { fail NameProblem.taken(typed) }
 
     // An older vault may have two lines for one name, and then the one that was typed is meant.
     players.push(
@@ -73,10 +73,10 @@ pub fn read_new_name(typed: Str, seat: Size, players: [Text]) -> Text {
   claim if succeeds { result == unicode.trim(typed) }
 
   name = unicode.trim(typed)
-  if is_blank(name) { fail RenameProblem.blank }
-  if is_too_long(name) { fail RenameProblem.too_long }
+  if is_blank(name) { fail NameProblem.blank }
+  if is_too_long(name) { fail NameProblem.too_long }
   for other, player in players {
-    if other != seat and is_same(player, name) { fail RenameProblem.taken(name) }
+    if other != seat and is_same(player, name) { fail NameProblem.taken(name) }
   }
 
   name
@@ -106,7 +106,7 @@ fn key_of(name: Str) -> Text {
 }
 
 expect read_players([" ada ", "", "Bo"], ["Ada"]) == ["Ada", "Bo"]
-expect read_players(["Émile", "émile"], []) fails :repeated("émile")
+expect read_players(["Émile", "émile"], []) fails :taken("émile")
 expect read_players([" "], []) fails :nobody
 expect read_players(["Ann", "Fifteen letters"], []) fails :too_long
 expect read_players(["Bo"], ["Bo\u{200b}", "Bo"]) == ["Bo"]

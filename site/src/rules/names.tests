@@ -19,7 +19,7 @@ test "in neither form does any ignorable character make a name, or a different o
       for twin in ["{unseen}Zoé", "z{unseen}oé", "Zoé {unseen}", "Zoe{unseen}\u{301}"] {
         expect read_new_name(twin, 0, ["Ann", "Zoé"]) fails :taken(_)
         expect read_new_name("Zoé", 0, ["Ann", twin]) fails :taken(_)
-        expect read_players(["Zoé", twin], []) fails :repeated(_)
+        expect read_players(["Zoé", twin], []) fails :taken(_)
         expect read_players([twin], ["Zoé"]) == ["Zoé"]
       }
     }

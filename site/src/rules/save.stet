@@ -4,7 +4,7 @@ import json { Json }
 import unicode
 import ./game { Game, is_arranged, is_passed_on, is_played, is_renamed, is_tried }
 import ./hand { Spot }
-import ./names { is_allowed, is_same, read_new_name }
+import ./names { is_allowed, is_blank, is_same, read_new_name }
 import ./requirements { are_met }
 import ./round { Move, Points }
 import ./tiles { Tile }
@@ -162,6 +162,21 @@ spec fn follows_rename(was: Save, seat: Size, name: Str, now: Save) -> Bool {
 }
 
 spec fn Save.books(self) -> Books { Books { vault: @vault, shares: @shares } }
+
+// What the form says before a rename. `namesake` is the line that this game's points would join,
+// and `staying` is what earlier games would keep under the old name.
+pub data Forecast { namesake: Text?, staying: Points }
+
+pub fn Save.forecast_rename(self, old_name: Str, typed: Str) -> Forecast {
+  // A name that's blank or is another player's would be refused, so it would join nothing.
+  namesake: Text? = @vault.keys().first_where(known => {
+    is_same(known, typed) and not is_blank(known) and not @game.players.has(known)
+  })
+
+  // Other capitals respell the whole line.
+  staying = if is_same(old_name, typed) { 0 } else { @earlier_games(old_name).total }
+  Forecast { namesake, staying }
+}
 
 // `seen` is the save that was on show when the player asked. Returns false if that was out of date.
 pub fn Save.apply(edit self, change: Change, seen: Save) -> ignorable Bool {

@@ -93,6 +93,19 @@ test "a name that's already in the vault, whatever its capitals, ends up with on
   expect lines_after_rename([(known, 80, 100)], "Kate") == [("Kate", 80, 100)]
 }
 
+test "the forecast of a rename has the line that it joins, and the points that it leaves" {
+  (typed, namesake, staying): (Text, Text?, Int) =
+    each(("Di", none, 30), (" cY ", "Cy", 30), ("ADA", none, 0))
+
+  var save = Save(Game(1, ["Ada", "Bo"]))
+  for name in ["Ada", "Cy"] { save.vault[name] = Account { total: 30, best_pot: 20 } }
+  lay_three_tiles(edit save)
+  save.play(:bank)
+  expect save.forecast_rename("Ada", typed) == Forecast { namesake, staying }
+  save.rename(0, typed)
+  expect save.banked("Ada") == staying and save.vault.has("Cy") == (namesake is none)
+}
+
 test "a rename that's refused, or is for an empty seat, changes nothing" {
   (seat, typed) = each((0, " "), (0, "bo"), (1, "ADA"), (0, "a".repeat(15)), (2, "Cy"))
   var save = after_banking()
