@@ -1,4 +1,5 @@
 @import "stet/look";
+@import "./layout.css";
 
 @palette { color: #5b3df0 }
 
@@ -101,21 +102,8 @@ td:last-child { font-weight: 900 }
 /* A long name wraps, so that the points stay in sight. */
 tbody tr > :first-child { white-space: normal; overflow-wrap: anywhere }
 
-@media (max-width: 34rem) {
+@media (width <= 34rem) {
   th, td { padding-inline: 0.2rem !important }
-}
-
-/* Messages keep clear of the pot. #notices is Stet's own, which says that saving has failed. */
-@media (height >= 34rem) {
-  #notices { inset: auto 1rem 1rem auto; max-width: min(21rem, 100% - 2rem); margin: 0; translate: none }
-  body:has(#notices p) .toasts { --toasts-inset: auto 1rem 5.5rem auto }
-}
-
-/* Here the pot is at the bottom, or in the right-hand column. */
-@media (height >= 34rem) and (width <= 56rem), (34rem <= height < 46rem) {
-  #notices { inset: 0.5rem auto auto 1rem }
-  .toasts { --toasts-inset: 0.5rem auto auto 1rem }
-  body:has(#notices p) .toasts { --toasts-inset: 5rem auto auto 1rem }
 }
 
 h3 {

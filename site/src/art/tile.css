@@ -17,7 +17,7 @@ text { fill: var(--ink); font-weight: 800; text-anchor: middle }
 .suit { font-size: 27px }
 .paw { stroke: var(--ink); stroke-width: 12; stroke-linecap: round; stroke-linejoin: round }
 
-@media (max-width: 34rem) {
+@media (width <= 34rem) {
   .caption { font-size: 17px }
   .species { display: none }
 }

@@ -59,7 +59,7 @@ li.blind { grid-template-columns: 1fr auto; background: var(--paper) }
 }
 
 /* Only a few fit beneath the tiles here, so failures go first and the rest shrink to a line. */
-@media (max-width: 56rem) {
+@media (width <= 56rem) {
   ol { gap: 0.25rem }
   li { gap: 0.5rem; padding: 0.25rem 0.5rem; border-width: 2px; font-size: 0.88rem }
   li.failed { order: -1 }

@@ -36,7 +36,7 @@ li button::after { content: ""; position: absolute; inset: -4px }
 
 strong { color: var(--gold); font-weight: 900 }
 
-@media (max-width: 34rem) {
+@media (width <= 34rem) {
   header { gap: 0.4rem; margin-bottom: 0.6rem }
   .scores { justify-content: end; font-size: 0.8rem }
 }

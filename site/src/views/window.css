@@ -45,7 +45,7 @@ hgroup { display: flex; flex-wrap: wrap; align-items: baseline; gap: 0 0.8rem; m
 h2 { margin: 0; font-size: 1.6rem; font-weight: 900 }
 hgroup p { margin: 0; color: var(--faint-ink); font-style: italic }
 
-@media (max-width: 34rem) {
+@media (width <= 34rem) {
   .dots { display: none }
   .title-bar { padding: 0.2rem 0.6rem }
   .content { gap: 0.3rem; padding-block: 0.4rem 0.5rem }
