@@ -151,6 +151,15 @@ pub fn open_green_form(players: Players = ["Ann", "Bo", "Cy"], browser: Str = "t
   tab
 }
 
+// Ann has given up the green form, Bo has called it impossible, and Cy has laid one tile.
+pub fn open_last_try(browser: Str = "tab") -> BrowserTab {
+  tab = open_green_form(browser: browser)
+  give_up(tab)
+  call_impossible(tab)
+  type_row(tab, "k")
+  tab
+}
+
 // Any three tiles meet the first requirement, whatever was dealt.
 pub fn lay_three_tiles(tab: BrowserTab) {
   for _ in 0..3 { tab.click(css(".rack li:first-child .piece")) }
@@ -176,6 +185,12 @@ pub fn rename(tab: BrowserTab, name: Str, typed: Str) {
   tab.click("Rename")
 }
 
+pub fn is_trying(tab: BrowserTab, name: Str) -> Bool {
+  tab.texts(css(".briefing strong")) == ["{name}'s try."]
+    and tab.has_text(css(".scores [aria-current='true']"), name)
+    and tab.count(css(".outcome, .results")) == 0
+}
+
 // Gives each player's name, biggest pot and total.
 pub fn read_vault(tab: BrowserTab) -> Text {
   tab.click("Vault")
@@ -189,11 +204,6 @@ pub fn read_scores(tab: BrowserTab) -> Text { tab.texts(css(".scores li")).join(
 // Gives each player's name and points in the table at the end of a game.
 pub fn read_results(tab: BrowserTab) -> Text {
   tab.texts(css(".results tbody td, .results tbody th")).join(" ")
-}
-
-// Gives the tab another browser's save without telling it, as if it had been frozen meanwhile.
-pub fn fall_behind(tab: BrowserTab, other: BrowserTab) {
-  tab.store(:unsent, "save", other.stored(:unsent, "save"), is_heard: false)
 }
 
 // Whether all that a selector matches is inside a window of this height, without scrolling.

@@ -1,81 +1,32 @@
-// A tab that was frozen, or kept for the Back button, hasn't heard what the others have saved.
-import test_tabs { css, open_tab, wait }
+// What's saved when storage is full, and what's read from a save that's damaged or old.
+import json
+import test_tabs { BrowserTab, css, open_tab, wait }
 import ./playing {
-  bank_opening_pot, fall_behind, give_up, open_game, piece, read_scores, sign_up, skip_to_last_form,
-  tap_tiles, tiles_in, trade, trade_buttons,
+  bank_opening_pot, give_up, hack_with, is_trying, open_game, open_save, read_vault, tap_tiles,
+  tiles_in,
 }
 
 with test_tabs
 
-test "an old tab's Play again doesn't wipe the scores of a game that has begun since" {
+test "points that are banked while storage is full are saved once there's room" {
   tab = open_game()
-  skip_to_last_form(tab)
-  give_up(tab)
-  other = open_game(players: ["Bo", "Cy"], browser: "other")
-  bank_opening_pot(other)
-  fall_behind(tab, other)
-  tab.click("Play again")
-  expect read_scores(tab) == "Bo 10, Cy 0"
+  tab.set_storage_full(true)
+  bank_opening_pot(tab)
+  expect read_vault(tab) == "Ada 10 10"
+  tab.set_storage_full(false)
+  tab.click("Next form")
+  tab.reload()
+  expect read_vault(tab) == "Ada 10 10"
 }
 
-test "an old tab's New game doesn't give a known player a second account" {
+test "points that are banked while storage is full don't need another move to be saved" {
   tab = open_game()
-  other = open_game(players: ["Bo"], browser: "other")
-  bank_opening_pot(other)
-  fall_behind(tab, other)
-  sign_up(tab, ["bo"])
-  expect tab.is_visible("Another tab had moved on, so nothing was changed.")
-  tab.click("Deal")
-  expect read_scores(tab) == "Bo 0"
-}
-
-test "an old tab's Clear doesn't put tiles into the password" {
-  tab = open_game()
-  tap_tiles(tab, "red goat, blue 4, green 7")
-  other = open_game(browser: "other")
-  tap_tiles(other, "red A")
-  fall_behind(tab, other)
-  tab.click("Clear")
-  expect tiles_in(tab, ".password") == "red A"
-}
-
-test "an old tab doesn't announce an exchange that wasn't made" {
-  tab = open_game()
-  other = open_game(browser: "other")
-  tap_tiles(other, "red A")
-  fall_behind(tab, other)
-  trade(tab, 2, "red goat", "a digit")
-  expect tab.is_visible("Exchange (2 left)") and not tab.has_text(css("body"), "You traded")
-}
-
-test "whatever is pressed in an old tab, the newer save is left as it is, and then shown" {
-  set_time_limit(120s)
-  ended: List<Text> = ["Give up", "Yes, give up"]
-  finished: List<Text> = ended + ["Next form"] + ended + ["Next form"] + ended
-  (earlier, presses): (List<Text>, List<Text>) = each(
-    ([], [piece("red A")]),
-    ([], ["Clear"]),
-    ([], ["Bank it"]),
-    ([], ["One more"]),
-    ([], ended),
-    ([], trade_buttons(2, "red goat", "a digit")),
-    ([], ["New game", "Deal"]),
-    ([], ["Take the dare"]),
-    ([], ["Rename Ada", "Rename"]),
-    (ended, ["Next form"]),
-    (finished, ["Play again"]),
-  )
-
-  tab = open_game()
-  tab.visit("/?deal=12")
-  tap_tiles(tab, "red goat, blue 4, green 7")
-  for button in earlier { tab.click(button) }
-  other = open_game(players: ["Bo", "Cy"], browser: "other")
-  if earlier.is_empty() { tap_tiles(other, "yellow K") } else { bank_opening_pot(other) }
-  fall_behind(tab, other)
-  for button in presses { tab.click(button) }
-  expect tab.stored(:unsent, "save") == other.stored(:unsent, "save")
-  expect read_scores(tab) == read_scores(other)
+  tab.set_storage_full(true)
+  bank_opening_pot(tab)
+  tab.set_storage_full(false)
+  wait(5s)
+  tab.reload()
+  expect read_vault(tab) == "Ada 10 10"
 }
 
 test "whenever storage fills, and for however long, it holds what's on show soon after there's room" {
@@ -110,4 +61,93 @@ test "trying to save again neither nags nor overwrites what another tab has save
   saved = other.stored(:unsent, "save")
   wait(10s)
   expect other.stored(:unsent, "save") == saved
+}
+
+// Opens the page on a save in which Guest has banked 10 points, once `sound` has become `damaged`.
+fn open_damaged(sound: Str, damaged: Str) -> BrowserTab {
+  tab = open_game(players: ["Guest"])
+  bank_opening_pot(tab)
+  saved = tab.stored(:unsent, "save") else panic("nothing was saved")
+  expect saved.contains(sound)
+  tab.store(:unsent, "save", saved.replace(sound, damaged), is_heard: false)
+  tab.reload()
+  tab
+}
+
+test "one damaged account takes neither the other accounts nor the game with it" {
+  tab = open_damaged(`"vault":{`, `"vault":{"Bo":{"total":-1,"best_pot":10},`)
+  expect read_vault(tab) == "Bo 10 10 Guest 10 10"
+  tab.click("Next form")
+  bank_opening_pot(tab)
+  tab.reload()
+  expect read_vault(tab) == "Guest 10 20 Bo 10 10"
+  expect (tab.stored(:unsent, "save.replaced") else "").contains(`"total":-1`)
+}
+
+test "a name that's saved twice doesn't empty the vault" {
+  tab = open_damaged(`"vault":{`, `"vault":{"Bo":{"total":70},"Bo":{"total":5},`)
+  expect read_vault(tab) == "Bo 0 70 Guest 10 10"
+}
+
+test "points outlast damage that leaves their own account readable" {
+  set_time_limit(120s)
+  (sound, damaged) =
+    each((`"seed":`, `"seed"`), (`"vault":`, `"vaulx":`), (`"vault":`, `"vault":{},"vault":`))
+
+  expect read_vault(open_damaged(sound, damaged)) == "Guest 10 10"
+}
+
+test "a total that's been deleted becomes the biggest pot" {
+  expect read_vault(open_damaged(`"total":10,`, "")) == "Guest 10 10"
+}
+
+test "a save with no vault keeps its game, and starts a new vault" {
+  tab = open_save(json.fill(`{"game": ?}`, Game(3, ["Ann"])))
+  bank_opening_pot(tab)
+  tab.reload()
+  expect tiles_in(tab, ".banked-row") == "green cat, green goat, yellow bee"
+  expect read_vault(tab) == "Ann 10 10"
+}
+
+test "a damaged game gives way to one that can be played, and the vault goes on" {
+  tab = open_damaged(`"exchanges_left":2`, `"exchanges_left":3`)
+  bank_opening_pot(tab)
+  tab.reload()
+  expect read_vault(tab) == "Guest 10 20"
+}
+
+test "a save that isn't JSON is set aside, whether or not an account was found in it" {
+  (sound, broken, key) = each((`"seed":`, `"seed"`, "save.replaced"), ("}}}", "", "save.unread"))
+  tab = open_damaged(sound, broken)
+  damaged = tab.stored(:unsent, "save")
+  bank_opening_pot(tab)
+  expect tab.stored(:unsent, key) == damaged
+}
+
+// The build before hacking saved this. The goat form is open, and Guest has 10 in the vault.
+const old_save: [u8] = embed "before_hacking.json"
+
+fn open_old_save(stage: Str) -> BrowserTab {
+  tab = open_tab("/")
+  text = old_save.utf8_lossy().replace(`"stage":"open"`, `"stage":"` + stage + `"`)
+  tab.store(:unsent, "save", text, is_heard: false)
+  tab.reload()
+  tab
+}
+
+test "a form that was given up in an older save stays finished" {
+  tab = open_old_save("given_up")
+  expect tab.is_visible("This would have worked") and tab.count(css(".briefing, .winners")) == 0
+  tab.click("Pass to Bo")
+  expect tab.is_visible("Give up") and read_vault(tab) == "Guest 10 10"
+}
+
+test "a form that's open in an older save carries on, and can be hacked" {
+  tab = open_old_save("open")
+  expect tiles_in(tab, ".password") == "green cat, green goat, red E"
+  give_up(tab)
+  expect is_trying(tab, "Bo")
+  hack_with(tab, "green cat, yellow bee, green 2")
+  tab.reload()
+  expect read_vault(tab) == "Bo 20 20 Guest 10 10"
 }

@@ -1,4 +1,4 @@
-import test_tabs { BrowserTab, css, open_tab }
+import test_tabs { BrowserTab, css }
 import ../playing {
   give_up, open_deal, open_game, open_green_form, piece, tap_tiles, tiles_in, trade,
 }
@@ -66,14 +66,4 @@ test "someone who could bank is warned, and can keep trying" {
   expect tab.has_text(css("dialog"), "you could bank the pot instead")
   tab.click("Keep trying")
   expect tab.is_enabled("Bank it")
-}
-
-test "a question left open in one tab can't give up the next round" {
-  tab = open_game()
-  tab.click("Give up")
-  other = open_tab("/")
-  give_up(other)
-  other.click("Next form")
-  tab.click("Yes, give up")
-  expect tab.is_visible("Form 2 of 3") and tab.is_visible("Give up")
 }

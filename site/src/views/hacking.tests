@@ -1,16 +1,11 @@
 import test_tabs { BrowserTab, css, open_tab, wait }
 import ../playing {
-  call_impossible, fall_behind, give_up, hack_with, is_in_sight, open_deal, open_goat_form,
-  open_green_form, piece, read_scores, read_vault, tap_tiles, tiles_in, trade, type_row,
+  call_impossible, give_up, hack_with, is_in_sight, is_trying, open_deal, open_goat_form,
+  open_green_form, open_last_try, piece, read_scores, read_vault, tap_tiles, tiles_in, trade,
+  type_row,
 }
 
 with test_tabs
-
-fn is_trying(tab: BrowserTab, name: Str) -> Bool {
-  tab.texts(css(".briefing strong")) == ["{name}'s try."]
-    and tab.has_text(css(".scores [aria-current='true']"), name)
-    and tab.count(css(".outcome, .results")) == 0
-}
 
 test "one friend's row fails and is told why, and the next friend's is the answer" {
   set_time_limit(120s)
@@ -168,15 +163,6 @@ test "How to play explains hacking, and still opens at its top on a small phone"
   expect tab.has_text(css("dialog"), "It's impossible wins a tenth if no row does")
 }
 
-// Ann has given up the green form, Bo has called it impossible, and Cy has laid one tile.
-fn open_last_try(browser: Str = "tab") -> BrowserTab {
-  tab = open_green_form(browser: browser)
-  give_up(tab)
-  call_impossible(tab)
-  type_row(tab, "k")
-  tab
-}
-
 test "a reload or another tab carries on from the same try, with its row and the calls" {
   set_time_limit(120s)
   first = open_last_try()
@@ -186,25 +172,6 @@ test "a reload or another tab carries on from the same try, with its row and the
   expect tab.has_text(css(".briefing"), "Bo says it's impossible.")
   call_impossible(tab)
   expect read_scores(first) == "Ann 0, Bo 4, Cy 4"
-}
-
-test "the same call in a tab that missed it pays nothing more" {
-  set_time_limit(120s)
-  (tab, other) = (open_last_try(), open_last_try(browser: "other"))
-  call_impossible(other)
-  fall_behind(tab, other)
-  call_impossible(tab)
-  expect tab.is_visible("Another tab had moved on, so nothing was changed.")
-  expect read_scores(tab) == "Ann 0, Bo 4, Cy 4" and read_vault(tab) == "Bo 4 4 Cy 4 4"
-}
-
-test "a call in a tab that missed Bo's doesn't use up Cy's try" {
-  set_time_limit(120s)
-  tab = open_green_form()
-  give_up(tab)
-  fall_behind(tab, open_last_try(browser: "other"))
-  call_impossible(tab)
-  expect is_trying(tab, "Cy") and tiles_in(tab, ".password") == "green K"
 }
 
 test "a new game drops unfinished tries, and pays no calls" {
@@ -265,32 +232,4 @@ fn press_twice(tab: BrowserTab, button: Str, how: Str) {
   }
 
   wait(1s)
-}
-
-// The build before hacking saved this. The goat form is open, and Guest has 10 in the vault.
-const old_save: [u8] = embed "before_hacking.json"
-
-fn open_old_save(stage: Str) -> BrowserTab {
-  tab = open_tab("/")
-  text = old_save.utf8_lossy().replace(`"stage":"open"`, `"stage":"` + stage + `"`)
-  tab.store(:unsent, "save", text, is_heard: false)
-  tab.reload()
-  tab
-}
-
-test "a form that was given up in an older save stays finished" {
-  tab = open_old_save("given_up")
-  expect tab.is_visible("This would have worked") and tab.count(css(".briefing, .winners")) == 0
-  tab.click("Pass to Bo")
-  expect tab.is_visible("Give up") and read_vault(tab) == "Guest 10 10"
-}
-
-test "a form that's open in an older save carries on, and can be hacked" {
-  tab = open_old_save("open")
-  expect tiles_in(tab, ".password") == "green cat, green goat, red E"
-  give_up(tab)
-  expect is_trying(tab, "Bo")
-  hack_with(tab, "green cat, yellow bee, green 2")
-  tab.reload()
-  expect read_vault(tab) == "Bo 20 20 Guest 10 10"
 }

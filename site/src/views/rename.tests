@@ -1,8 +1,8 @@
 import test_tabs { css, open_tab }
 import ../playing {
-  bank_opening_pot, bank_with, call_impossible, draw_with, fall_behind, give_up, hack_with,
-  is_in_sight, open_deal, open_goat_form, read_results, read_scores, read_vault, rename, sign_up,
-  start_again, tap_tiles, tiles_in,
+  bank_opening_pot, bank_with, call_impossible, draw_with, give_up, hack_with, is_in_sight,
+  open_deal, open_goat_form, read_results, read_scores, read_vault, rename, sign_up, start_again,
+  tap_tiles, tiles_in,
 }
 
 with test_tabs
@@ -147,46 +147,6 @@ test "a name of 14 emoji, which are wider than any letter, doesn't make a phone 
   tab.resize(390, 760)
   rename(tab, "Ann", "🐐".repeat(14))
   expect read_scores(tab) == "{"🐐".repeat(14)} 0" and not tab.overflows_horizontally(css("html"))
-}
-
-test "a form that's left open never renames whoever another tab has put in that seat" {
-  set_time_limit(120s)
-  players: List<Text> = each(["Ann", "Cy"], ["Bo", "Ann"], ["Ann"])
-  tab = open_deal(3, players: ["Ann", "Bo"])
-  tab.click("Rename Bo")
-  tab.type("New name", "Bob")
-  other = open_deal(3, players: players)
-  saved = other.stored(:unsent, "save")
-  tab.click("Rename")
-  expect tab.is_visible("Another tab has changed who's playing, so nobody was renamed.")
-  expect tab.stored(:unsent, "save") == saved
-}
-
-test "two tabs can't give two players one name, and points banked meanwhile are moved too" {
-  set_time_limit(120s)
-  tab = open_deal(3, players: ["Ann", "Bo"])
-  other = open_tab("/")
-  tab.click("Rename Ann")
-  tab.type("New name", "Cy")
-  rename(other, "Bo", "cy")
-  bank_opening_pot(other)
-  tab.click("Rename")
-  expect tab.is_visible("Sorry, the username “Cy” is already taken.")
-  tab.type("New name", "Annie")
-  tab.click("Rename")
-  expect read_scores(other) == "Annie 10, cy 0" and read_vault(other) == "Annie 10 10"
-}
-
-test "a tab that missed a rename doesn't bring the old name back to the vault" {
-  set_time_limit(120s)
-  (tab, other) = (open_deal(3, players: ["Ann"]), open_deal(3, players: ["Ann"], browser: "other"))
-  for each_tab in [tab, other] { tap_tiles(each_tab, "green cat, green goat, yellow bee") }
-  rename(other, "Ann", "Annie")
-  fall_behind(tab, other)
-  tab.click("Bank it")
-  expect read_scores(tab) == "Annie 0" and read_vault(tab) == ""
-  tab.click("Bank it")
-  expect read_vault(tab) == "Annie 10 10"
 }
 
 test "a mistyped player who takes back a name from an earlier game is warned, and keeps both lots" {

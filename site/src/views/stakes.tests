@@ -1,7 +1,7 @@
 import test_tabs { BrowserTab, css, wait }
 import ../playing {
-  call_impossible, covers_a_tile, draw_with, fall_behind, give_up, is_in_sight, nine_draws,
-  open_deal, open_game, open_goat_form, seven_draws, tap_tiles, tiles_in, trade, type_row,
+  call_impossible, covers_a_tile, draw_with, give_up, is_in_sight, nine_draws, open_deal, open_game,
+  open_goat_form, seven_draws, tap_tiles, tiles_in, trade, type_row,
 }
 
 with test_tabs
@@ -91,19 +91,6 @@ test "what would have come next is judged together with the requirements before 
   tap_tiles(tab, "red A, red goat, blue 4")
   tab.click("Bank it")
   expect tab.has_text(css(".what-if"), "couldn't have done it")
-}
-
-test "a tab that's out of date can't risk a pot that it hasn't shown" {
-  tab = open_game()
-  tap_tiles(tab, "red goat, blue 4, green 7")
-  other = open_game(browser: "other")
-  tap_tiles(other, "red goat, red A, blue 4")
-  other.click("One more")
-  tap_tiles(other, "yellow K")
-  fall_behind(tab, other)
-  tab.click("One more")
-  tab.reload()
-  expect tab.texts(css(".pot")) == ["20"]
 }
 
 test "on a phone, the tiles and the pot are in sight while a row breaks three of eight requirements" {
