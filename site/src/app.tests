@@ -1,7 +1,7 @@
 import test_tabs { css, open_tab, wait }
 import ./playing {
-  draw_with, give_up, lay_three_tiles, nine_draws, open_game, piece, read_results,
-  skip_to_last_form, tiles_in, trade_buttons, type_row,
+  draw_with, give_up, lay_three_tiles, nine_draws, open_game, read_results, skip_to_last_form,
+  tiles_in, trade_buttons, type_row,
 }
 import ./rules/requirements { Requirement }
 
@@ -35,16 +35,6 @@ test "a real deal can be played to its tenth requirement on a phone, and everyth
   expect read_results(tab) == "Guest 7,680 0 0 7,680"
   table = tab.bounding_box(css("table"))
   expect table.x + table.width <= 360.0
-}
-
-test "a finger can tap a tile in, and drag another by its grip" {
-  tab = open_game()
-  tab.tap(piece("red A"))
-  tab.finger_down("Move blue duck", 20.0, 8.0)
-  tab.finger_move(css(".password ul"), 300.0, 50.0)
-  tab.finger_move(css(".password ul"), 320.0, 50.0)
-  tab.finger_up()
-  expect tiles_in(tab, ".password") == "red A, blue duck"
 }
 
 test "a double click on the last Bank it leaves the results showing" {

@@ -212,11 +212,6 @@ pub fn is_in_sight(tab: BrowserTab, selector: Str, height: Int) -> Bool {
   not boxes.is_empty() and boxes.all(box => box.y >= 0.0 and box.y + box.height <= F64(height))
 }
 
-pub fn covers_a_tile(tab: BrowserTab, selector: Str) -> Bool {
-  cover = tab.bounding_box(css(selector))
-  tab.bounding_boxes(css(".piece")).any(tile => tile.overlaps(cover))
-}
-
 // These rows take the first form of deal 3 to eight requirements, and a pot of 1,920.
 pub const seven_draws = "cgb cge cgeb29 c9geb2 9geb2 9ge2b 9e2b"
 

@@ -23,6 +23,16 @@ test "a tile can be dragged into the password, and along it" {
   expect tiles_in(tab, ".password") == "green 2, blue duck, red A"
 }
 
+test "a finger can tap a tile in, and drag another by its grip" {
+  tab = open_game()
+  tab.tap(piece("red A"))
+  tab.finger_down("Move blue duck", 20.0, 8.0)
+  tab.finger_move(css(".password ul"), 300.0, 50.0)
+  tab.finger_move(css(".password ul"), 320.0, 50.0)
+  tab.finger_up()
+  expect tiles_in(tab, ".password") == "red A, blue duck"
+}
+
 test "a drag that's canceled moves nothing" {
   tab = open_game()
   tab.point_at(piece("red A"), 20.0, 20.0)

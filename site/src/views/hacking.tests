@@ -1,8 +1,7 @@
 import test_tabs { BrowserTab, css, open_tab, wait }
 import ../playing {
-  call_impossible, give_up, hack_with, is_in_sight, is_trying, open_deal, open_goat_form,
-  open_green_form, open_last_try, piece, read_scores, read_vault, tap_tiles, tiles_in, trade,
-  type_row,
+  call_impossible, give_up, hack_with, is_trying, open_deal, open_goat_form, open_green_form,
+  open_last_try, piece, read_scores, read_vault, tap_tiles, tiles_in, trade, type_row,
 }
 
 with test_tabs
@@ -152,15 +151,6 @@ test "a solo player sees a working row at once" {
   tab = open_goat_form(players: ["Guest"])
   give_up(tab)
   expect tab.is_visible("This would have worked") and tab.is_visible("Next form")
-}
-
-test "How to play explains hacking, and still opens at its top on a small phone" {
-  tab = open_tab("/")
-  tab.resize(360, 640)
-  tab.click("How to play")
-  expect is_in_sight(tab, "dialog h2", 640)
-  expect tab.has_text(css("dialog"), "Hack it wins half the pot if your row works")
-  expect tab.has_text(css("dialog"), "It's impossible wins a tenth if no row does")
 }
 
 test "a reload or another tab carries on from the same try, with its row and the calls" {

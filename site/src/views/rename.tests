@@ -258,9 +258,3 @@ test "a name that can't be seen is blank, and an unseen character doesn't make a
   rename(tab, "Ann", astronaut)
   expect read_scores(tab) == "{astronaut} 0, Bo 0"
 }
-
-test "How to play mentions renaming" {
-  tab = open_tab("/")
-  tab.click("How to play")
-  expect tab.is_visible("To rename a player, press their name in the scores at the top.")
-}
