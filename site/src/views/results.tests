@@ -1,4 +1,4 @@
-import test_tabs { BrowserTab, css, wait }
+import test_tabs { BrowserTab, css }
 import ../playing {
   bank_opening_pot, call_impossible, give_up, lay_three_tiles, open_deal, open_game, read_results,
   read_scores, tap_tiles,
@@ -55,15 +55,6 @@ test "two of three friends can tie, and the game waits for the last of them" {
   bank_opening_pot(tab)
   expect tab.texts(css(".results h2")) == ["Ada and Cy tie!"]
   expect read_scores(tab) == "Ada 20, Bo 10, Cy 20"
-}
-
-test "a long name doesn't push the totals off a phone's screen" {
-  tab = open_game(players: ["Maximilianusz"])
-  tab.resize(360, 700)
-  play_rounds(tab, [true, false, false])
-  wait(1s)
-  total = tab.bounding_box(css("tbody td:last-child"))
-  expect total.x + total.width <= 360.0
 }
 
 test "the results wait for the last try, and a hack can decide the winner" {

@@ -35,13 +35,6 @@ test "each draw multiplies the pot, and every failure is named and marked" {
   ]
 }
 
-test "a double click draws one requirement" {
-  tab = open_game()
-  tap_tiles(tab, "red A, red goat, blue 4")
-  tab.double_click("One more")
-  expect tab.count(css(".demand")) == 2
-}
-
 test "a double click draws one requirement, even if the row already meets it" {
   tab = open_game(deck: [:mixed_colors, :measures(:length, :odd), :matching_ends])
   tap_tiles(tab, "red goat, blue 4, green 7")
