@@ -1,13 +1,33 @@
 import test_tabs { css, open_tab, wait }
 import ./playing {
-  draw_with, give_up, lay_three_tiles, nine_draws, open_game, read_results, skip_to_last_form,
-  tiles_in, trade_buttons, type_row,
+  draw_with, give_up, lay_three_tiles, nine_draws, open_game, read_results, read_vault,
+  skip_to_last_form, tap_tiles, tiles_in, trade_buttons, type_row,
 }
 import ./rules/requirements { Requirement }
 
 with test_tabs
 
 test "a first visit is dealt seven tiles" { expect open_tab("/").count(css(".tile")) == 7 }
+
+test "the form in README.md plays as it says" {
+  set_time_limit(120s)
+  tab = open_tab("/?deal=3")
+  tab.click("Take the dare")
+  expect tab.texts(css("hgroup h2, .pot")) == ["Parkly", "10"]
+  for (taps, demand, pot) in [
+    ("green cat, green goat, yellow bee", "Any goat must be beside a red tile.", "20"),
+    ("yellow bee, red E", "Must have more digits than letters.", "40"),
+  ] {
+    tap_tiles(tab, taps)
+    tab.click("One more")
+    expect tab.texts(css(".failed .demand, .pot")) == [demand, pot]
+  }
+
+  tab.click("Clear")
+  tap_tiles(tab, "green cat, yellow bee, green 2")
+  tab.click("Bank it")
+  expect read_vault(tab) == "Guest 40 40" and tab.is_visible("Next form")
+}
 
 test "a real deal can be played to its tenth requirement on a phone, and everything fits" {
   set_time_limit(120s)
